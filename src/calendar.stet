@@ -1,0 +1,55 @@
+// The employer's workdays and pay weeks, which follow the clocks of one time zone.
+import json { Json }
+import time
+import zone
+
+// A time, as the number of minutes since the start of 1970 in UTC.
+pub type Minute = Int
+
+// The minutes from `start` up to, but not including, `end`.
+pub data Span { start: Minute, end: Minute }
+
+pub fn Span.has(self, minute: Minute) -> Bool { @start <= minute < @end }
+
+// Drops the seconds, as the face of a time clock does.
+pub fn minute_of(moment: Moment) -> Minute { moment.seconds().floor_div(60) }
+
+fn moment_of(minute: Minute) -> Moment { Moment.from_seconds(minute * 60) }
+
+pub type Weekday = monday | tuesday | wednesday | thursday | friday | saturday | sunday
+pub Weekday is Json
+
+pub data Calendar { zone: zone.Zone, week_starts_on: Weekday, day_starts_at: time.TimeOfDay }
+
+// `week` is the first date of the pay week, and `end` is when the next workday begins.
+pub data Workday { date: time.Date, week: time.Date, end: Minute }
+
+pub fn Calendar.workday(self, minute: Minute) -> Workday {
+  claim minute < result.end
+
+  // A workday that doesn't begin at midnight runs into the next date.
+  var date = plus_days(@zone.to_local(moment_of(minute)).date, -1)
+  loop {
+    next = plus_days(date, 1)
+    end = @start_of(next)
+    if minute < end { return Workday { date, week: @week_of(date), end } }
+    date = next
+  }
+}
+
+// On the day of a clock change, the workday begins the first time that the clocks show its hour, or
+// when they would have shown it if they skip it.
+fn Calendar.start_of(self, date: time.Date) -> Minute {
+  match @zone.to_moment(zone.LocalTime { date, time: @day_starts_at }) {
+    :unique(moment) | :ambiguous(moment, _) | :skipped(_, moment) => minute_of(moment)
+  }
+}
+
+fn Calendar.week_of(self, date: time.Date) -> time.Date {
+  days_into_week = (date.weekday() - 1 - Int(@week_starts_on)).floor_mod(7)
+  plus_days(date, -days_into_week)
+}
+
+fn plus_days(date: time.Date, days: Int) -> time.Date {
+  date.plus_days(days) else panic("no time is near the ends of the calendar")
+}

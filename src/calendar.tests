@@ -1,0 +1,33 @@
+import ./helpers { calendar_in, minute, moment }
+
+fn describe(day: Workday) -> Text {
+  "{day.date} in {day.week}, until {zone.format("%d %H:%M", moment_of(day.end))}"
+}
+
+test "a workday ends at local midnight" {
+  new_york = calendar_in("America/New_York")
+  expect describe(new_york.workday(minute("14 04:59")))
+    == "2026-12-13 in 2026-12-07, until 14 05:00"
+  expect describe(new_york.workday(minute("14 05:00")))
+    == "2026-12-14 in 2026-12-14, until 15 05:00"
+}
+
+test "days and weeks can begin at other times" {
+  late = calendar_in("UTC", :sunday, "04:00")
+  expect describe(late.workday(minute("20 03:59"))) == "2026-12-19 in 2026-12-13, until 20 04:00"
+  expect describe(late.workday(minute("20 04:00"))) == "2026-12-20 in 2026-12-20, until 21 04:00"
+}
+
+test "a workday begins just once when the clocks repeat or skip its hour" {
+  london = calendar_in("Europe/London", :monday, "01:30")
+  expect london.workday(minute("2026-10-25 00:29")).date.day == 24
+  expect london.workday(minute("2026-10-25 00:30")).date.day == 25
+  expect london.workday(minute("2026-10-25 01:15")).date.day == 25  // It's 01:15 again.
+  expect london.workday(minute("2027-03-28 01:29")).date.day == 27
+  expect london.workday(minute("2027-03-28 01:30")).date.day == 28
+}
+
+test "seconds are dropped" {
+  expect minute_of(moment("14 09:00:59")) == minute("14 09:00")
+  expect minute_of(moment("1969-12-31 23:59:59.5")) == -1
+}
