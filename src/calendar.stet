@@ -9,8 +9,6 @@ pub type Minute = Int
 // The minutes from `start` up to, but not including, `end`.
 pub data Span { start: Minute, end: Minute }
 
-pub fn Span.has(self, minute: Minute) -> Bool { @start <= minute < @end }
-
 // Drops the seconds, as the face of a time clock does.
 pub fn minute_of(moment: Moment) -> Minute { moment.seconds().floor_div(60) }
 
