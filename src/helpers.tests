@@ -2,6 +2,7 @@
 import time
 import tzdata
 import ./calendar { Calendar, Minute, Weekday, minute_of }
+import ./punches { Kind, Punch }
 
 // Reads a time in UTC, such as "2026-12-14 09:00", or "14 09:00" for one in that same month.
 // Seconds are optional.
@@ -23,4 +24,28 @@ pub fn calendar_in(
     week_starts_on,
     day_starts_at: time.TimeOfDay.parse(day_starts_at) else panic("that isn't a time of day"),
   }
+}
+
+// Reads punches such as "Mall in 14 09:00, Mall break 14 12:00", whose ids are p1, p2 and so on.
+pub fn punches_of(text: Str) -> List<Punch> {
+  var punches = List<Punch>()
+  for item in text.split(',') {
+    [store, word, date, time_of_day] = item.words().list() else panic("that isn't a punch")
+    kind: Kind = match word {
+      "in" => :clock_in
+      "break" => :break_start
+      "back" => :break_end
+      "out" => :clock_out
+      else => panic("that isn't a kind of punch")
+    }
+
+    punches.push(Punch {
+      id: "p{punches.size + 1}",
+      store,
+      kind,
+      at: moment("{date} {time_of_day}"),
+    })
+  }
+
+  punches
 }
