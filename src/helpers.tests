@@ -3,6 +3,7 @@ import time
 import tzdata
 import ./calendar { Calendar, Minute, Weekday, minute_of }
 import ./punches { Kind, Punch }
+import ./rules { Rules }
 
 // Reads a time in UTC, such as "2026-12-14 09:00", or "14 09:00" for one in that same month.
 // Seconds are optional.
@@ -48,4 +49,10 @@ pub fn punches_of(text: Str) -> List<Punch> {
   }
 
   punches
+}
+
+// Makes rules from the members of a JSON object.
+pub fn rules_with(members: Str = "", zone_name: Str = "UTC") -> Rules {
+  comma = if members.is_empty() { "" } else { "," }
+  rules.parse("\{\"time_zone\": \"{zone_name}\"{comma}{members}}") catch e { panic("{e}") }
 }

@@ -114,7 +114,7 @@ pub fn Shift.stretches(self) -> List<Stretch> {
   stretches
 }
 
-spec fn is_work_or_break(start: Punch, end: Punch) -> Bool {
+pub spec fn is_work_or_break(start: Punch, end: Punch) -> Bool {
   (start.kind is :clock_in | :break_end and end.kind is :break_start | :clock_out)
     or (start.kind is :break_start and end.kind is :break_end)
 }
