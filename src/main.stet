@@ -1,48 +1,54 @@
-// program [FILE]
+// holiday-hours RULES
 //
-// Reads the named file, or standard input if there's none, passes the bytes to the sample module,
-// and writes the result to standard output.
+// CLOCK_URL, CLOCK_USER and CLOCK_PASSWORD say where the time clock is, and how to sign in.
 import cli
+import error
 import io
-import system
-import ./sample
+import settings
+import ./report
+import ./rules
+import ./time_clock
 
-// Reads a file, and writes the result.
-data Options { file: cli.File? }
-
-Options is cli.Cli { file as "FILE" }
-
-// The ways that a run can fail. Each one holds the message for the user.
-type Failure = read_failed(Text) | write_failed(Text)
-
-// This keeps the whole input in memory. If it may be large, use the reader's `each_line` instead.
-fn read_input(file: cli.File?) -> List<u8> {
-  reader = if file is some(named) { io.reader(named.path()) } else { io.stdin() }
-  reader.read_all()
+// Works out your expected hours from the time clock.
+data Options {
+  rules: cli.File,  // a JSON file with your overtime and rounding rules
 }
 
-// If you add commands that change saved data, have them all save through one function, and check
-// your rules about that data there (`stet doc PROVE-MORE.change`).
-fn run(options: Options) {
-  input = read_input(options.file) catch e { fail Failure.read_failed("{e}") }
-  output = sample.process(input)
-  io.with_stdout(printer => printer(output)) catch e {
-    fail Failure.write_failed("the output is incomplete: {e.text()}")
+Options is cli.Cli { rules as "RULES" }
+
+table Problem | exit_code: u8 {
+  bad_setup   | 2
+  no_records  | 3
+  output_lost | 5
+}
+
+data Failure { problem: Problem, message: LogLine }
+
+// Runs calls to one service, and says which it was if they fail.
+fn ask<T: Owned>(name: LogLine, calls: fn() -> T fails settings.Invalid | error.Error) -> T {
+  calls() catch e {
+    fail match e {
+      settings.Invalid(invalid) => Failure { problem: :bad_setup, message: "{invalid}" }
+      error.Error(cause) => Failure { problem: :no_records, message: "can't read {name}: {cause}" }
+    }
   }
 }
 
-// Prints the message on standard error, with any control characters escaped, and returns the code.
-fn report_error(exit_code: u8, message: Str) -> u8 {
-  io.report(exit_code, "program: {system.unquoted_line(message)}")
+fn run(options: Options) {
+  given = rules.parse(io.read(options.rules.path())) catch e {
+    fail Failure { problem: :bad_setup, message: "can't read the rules: {e}" }
+  }
+
+  punches = ask("the time clock", () => time_clock.fetch_punches(time_clock.sign_in()))
+  io.write_stdout(report.render(punches, given)) catch e {
+    fail Failure { problem: :output_lost, message: "the report is incomplete: {e}" }
+  }
 }
 
 fn main() -> u8 {
-  options = cli.read<Options>("program") catch e { return cli.report(e) }
+  options = cli.read<Options>("holiday-hours") catch e { return cli.report(e) }
   run(options) catch failure {
-    return match failure {
-      :read_failed(message) => report_error(2, message)
-      :write_failed(message) => report_error(3, message)
-    }
+    return io.report(failure.problem.exit_code, "holiday-hours: {failure.message}")
   }
 
   0

@@ -1,81 +1,146 @@
-// These tests run the real main on a simulated machine. Add your spec's examples here.
-import tasks
-import server/scenarios { CommandResult, check_concurrent, run_command, start_command }
+// These tests run the real main against fake services, on a simulated machine. Each test begins on
+// 2027-03-01 at 09:00 UTC.
+import codec
+import json
+import server/scenarios {
+  Behavior, CommandResult, FakeResponse, PeerRequest, Peers, peer_address, run_command, set_peer,
+  set_peer_behavior,
+}
+import ./helpers { punches_of }
+import ./punches { Punch }
 
-// Runs a test's commands on a machine that starts with these files.
-fn with_tool(scene: fn()) {
-  scenarios.run(main, autostart: false, files: [("in", "a\nb\n")], scene)
+with scenarios
+
+// ## The fake services
+
+shared type Services { punches: List<Punch> = [] }
+
+Services is Peers {
+  fn respond(edit self, request: PeerRequest) -> FakeResponse {
+    credentials = request.header("authorization") else ""
+    if credentials == basic("ann:wrong") { return FakeResponse { status: 401 } }
+
+    // Each password only goes to its own service, and only Ann's records are asked for.
+    expect credentials == basic("ann:{request.peer}-secret")
+    match request.route {
+      ["GET", "me"] => FakeResponse { body: "\{\"worker\": \"{request.peer}-ann\"}" }
+      ["GET", "workers", "clock-ann", "punches"] => {
+        page_of(@punches.map(punch => owned_by("clock-ann", json.encode(punch))), request)
+      }
+      else => panic("the program asked for something else")
+    }
+  }
 }
 
-// Commands that may run at the same time on the same files. List every command that writes, and one
-// that reads. The test pauses one command at each of its file operations in turn, and runs the
-// other meanwhile. If two runs never share a file, delete this table and its test.
-table Concurrent | arguments: Str {
-  read           | "in"
+fn Services.set_punches(edit self, text: Str) { @punches = punches_of(text) }
+
+with Peers = Services {}
+
+fn basic(user_and_password: Str) -> Text { "Basic {codec.base64(user_and_password)}" }
+
+fn owned_by(worker: Str, object: Str) -> Text { "\{\"worker\": \"{worker}\", {object[1..]}" }
+
+// Lists come three records at a time.
+fn page_of(records: [Text], request: PeerRequest) -> FakeResponse {
+  start = (request.query.get("cursor") else "at 0").trim_prefix("at ").to_int()
+    else panic("the cursor was changed")
+  next = if start + 3 < records.size { "\"at {start + 3}\"" } else { "null" }
+  items = records[start..].first_items(3).join(",")
+  FakeResponse { body: "\{\"items\": [{items}], \"next\": {next}}" }
 }
 
-test "two commands at once act as if one ran after the other" (
-  first: Concurrent,
-  second: Concurrent,
-) with scenarios {
-  // `busy` lists the messages with which a command refuses to run beside another on purpose.
-  with_tool(() => check_concurrent(first.arguments, second.arguments, busy: ["it's busy"]))
+// ## Running the command
+
+const usual_rules: Str = """
+  \{
+    "time_zone": "UTC",
+    "overtime": \{"daily_after": "8:00", "weekly_after": "40:00"},
+    "rounding": \{"minutes": 15}
+  }
+  """
+
+fn with_services(scene: fn()) {
+  variables: [Str] = [
+    "CLOCK_URL={peer_address("clock")}",
+    "CLOCK_USER=ann",
+    "CLOCK_PASSWORD=clock-secret",
+  ]
+  scenarios.run(main, autostart: false, settings: variables, files: [("rules", usual_rules)], scene)
 }
 
-// A test like this one suits a command that writes files. It tries a kill, a power loss and a
-// failing disk at each of the command's file operations, and then runs the command again. `reads`
-// are commands that print the state. Without them, it compares the files.
-//
-//   test "whatever fails, the state is the old one or the new one" with scenarios {
-//     with_tool(() => check_all_or_nothing("append in c", reads: ["show c"]))
-//   }
+fn check_hours(variables: Str = "") -> CommandResult { run_command("{variables} rules") }
 
-// The generated input uses only a few words, so that the same word often appears more than once.
-table Word | text: Str {
-  a        | "a"
-  b        | "b"
-  blank    | ""
-}
-
-// Replace this with a model of your spec: work out the answer in a slow and obvious way, and
-// compare the whole output.
-test "matches a simple model" (words: List<Word>, ends_with_newline: Bool) with scenarios {
-  var input = words.map(word => word.text).join("\n")
-  if ends_with_newline { input += "\n" }
-  expected = input  // Compute this from `words`, as the spec describes.
-  with_tool(() => {
-    expect run_command("", input: input) == CommandResult { stdout: expected }
-  })
-}
-
-// Changes one byte of a valid input, or truncates the input there. A loop that stops making
-// progress runs into the limits and fails this test.
-test "damaged input doesn't hang the program" (position: u16, new_byte: u8?) {
-  var input = copy "a\nb\n".bytes  // Use an input that has every part of your format in it.
-  index = Int(position) % input.size
-  if new_byte is some(byte) { input[index] = byte } else { input.truncate(index) }
-  _ = tasks.isolated(
-    limits: tasks.Limits { cpu: :total(1s), memory: 1 << 28 },
-    () => sample.process(input).size,
+// Returns the lines under a title of the report, with each run of spaces shortened to one.
+fn section(result: CommandResult, title: Str) -> List<Text> {
+  expect result.exit_code == 0
+  lines = result.stdout.lines()
+  start = lines.find_where(line => line.starts_with(title)) else panic("there's no such section")
+  body = lines[start + 1..]
+  body[..body.find_where(line => line.is_empty()) else body.size].map(
+    line => line.words().list().join(" ")
   )
 }
 
-// Write one line for each case. Keep long output in a file:
-// `const expected: [u8] = embed "../test/a.out"`.
-test "the spec's examples, and each exit code" with scenarios {
-  with_tool(() => {
-    expect run_command("in") == CommandResult { stdout: "a\nb\n" }
-    expect run_command("x")
-      == CommandResult { exit_code: 2, stderr: "program: \"x\": no such file or folder\n" }
-    expect run_command("--help").stdout.contains("usage")
+fn weeks(result: CommandResult) -> List<Text> { copy section(result, "Expected hours")[1..] }
+
+fn failed(exit_code: u8, message: Str) -> CommandResult {
+  CommandResult { exit_code: Int(exit_code), stderr: "holiday-hours: {message}\n" }
+}
+
+// ## Fetching
+
+test "it prints the hours of each week, from all of the pages" {
+  with_services(() => {
+    expect section(check_hours(), "Expected hours") == ["None."]
+
+    Peers.set_punches("Mall in 20 08:55, Mall out 20 15:00, Quay in 20 20:00, Quay out 21 01:05")
+    expect weeks(check_hours())
+      == ["2026-12-14 8:00 2:00 0:00 10:00 10:05", "2026-12-21 1:00 0:00 0:00 1:00 1:05"]
   })
 }
 
-// To choose another code, print with `io.write_stdout`.
-test "a reader that goes away ends the tool with 141" with scenarios {
-  with_tool(() => {
-    process = start_command("in")
-    process.close_output()
-    expect process.wait_for_exit(1m) == 141
+test "a wrong password is reported" {
+  with_services(() => {
+    expect check_hours("CLOCK_PASSWORD=wrong")
+      == failed(3, "can't read the time clock: the user name or password was refused")
+  })
+}
+
+test "a mistake in the setup has its own exit code" {
+  with_services(() => {
+    expect check_hours(each("CLOCK_URL=", "CLOCK_USER=", "CLOCK_PASSWORD=")).exit_code == 2
+    expect run_command("nowhere")
+      == failed(2, `can't read the rules: "nowhere": no such file or folder`)
+  })
+}
+
+test "a service that's down gives no report" {
+  with_services(() => {
+    set_peer("clock", :status(503))
+    result = check_hours()
+    expect result.exit_code == 3 and result.stdout.is_empty()
+  })
+}
+
+const record: Str =
+  `{"id":"1","worker":"clock-ann","store":"A","kind":"clock_in","at":"2026-12-14T09:00:00Z"}`
+
+fn check_with_page(items: [Str], next: Str = "null") -> CommandResult {
+  body = "\{\"items\": [{items.join(",")}], \"next\": {next}}"
+  set_peer_behavior("clock", Behavior { path: "/workers", body })
+  check_hours()
+}
+
+test "a list that can't be trusted is refused" {
+  with_services(() => {
+    expect check_with_page([record, record]).exit_code == 0
+    expect check_with_page([record.replace("clock-ann", "bo")])
+      == failed(3, "can't read the time clock: it sent another worker's records")
+    expect check_with_page([record, record.replace("09:00", "09:30")])
+      == failed(3, "can't read the time clock: it sent two versions of one record, so try again")
+    expect check_with_page([record], `"at 0"`)
+      == failed(3, "can't read the time clock: its pages don't lead to an end")
+    expect check_with_page([record.replace("clock_in", "lunch")]).exit_code == 3
+    expect check_with_page([record.replace("2026-12-14", "9999-12-31")]).exit_code == 3
   })
 }
