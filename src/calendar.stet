@@ -51,6 +51,22 @@ fn Calendar.week_of(self, date: time.Date) -> time.Date {
   plus_days(date, -days_into_week)
 }
 
+// Writes a local date and time, such as "Mon 2026-12-14 09:00".
+pub fn Calendar.show(self, moment: Moment) -> Text { "{@show_date(moment)} {@show_time(moment)}" }
+
+pub fn Calendar.show_date(self, moment: Moment) -> Text { @zone.format("%a %F", moment) }
+
+pub fn Calendar.show_range(self, start: Moment, end: Moment) -> Text {
+  is_same_date = @zone.to_local(start).date == @zone.to_local(end).date
+  "{@show(start)} to {if is_same_date { @show_time(end) } else { @show(end) }}"
+}
+
+// A time that the clocks show twice is followed by its zone, as in "01:30 EST".
+pub fn Calendar.show_time(self, moment: Moment) -> Text {
+  is_repeated = @zone.to_moment(@zone.to_local(moment)) is :ambiguous(_, _)
+  @zone.format(if is_repeated { "%R %Z" } else { "%R" }, moment)
+}
+
 fn plus_days(date: time.Date, days: Int) -> time.Date {
   date.plus_days(days) else panic("no time is near the ends of the calendar")
 }

@@ -31,3 +31,11 @@ test "seconds are dropped" {
   expect minute_of(moment("14 09:00:59")) == minute("14 09:00")
   expect minute_of(moment("1969-12-31 23:59:59.5")) == -1
 }
+
+test "times are shown as the local clocks show them" {
+  new_york = calendar_in("America/New_York")
+  expect new_york.show_range(moment("14 14:00"), moment("14 22:00"))
+    == "Mon 2026-12-14 09:00 to 17:00"
+  expect new_york.show_range(moment("2026-11-01 02:00"), moment("2026-11-01 06:30"))
+    == "Sat 2026-10-31 22:00 to Sun 2026-11-01 01:30 EST"
+}

@@ -3,6 +3,7 @@ import time
 import tzdata
 import ./calendar { Calendar, Minute, Weekday, minute_of }
 import ./punches { Kind, Punch }
+import ./roster { Rostered, Slot, Standing }
 import ./rules { Rules }
 
 // Reads a time in UTC, such as "2026-12-14 09:00", or "14 09:00" for one in that same month.
@@ -55,4 +56,27 @@ pub fn punches_of(text: Str) -> List<Punch> {
 pub fn rules_with(members: Str = "", zone_name: Str = "UTC") -> Rules {
   comma = if members.is_empty() { "" } else { "," }
   rules.parse("\{\"time_zone\": \"{zone_name}\"{comma}{members}}") catch e { panic("{e}") }
+}
+
+// Reads a roster such as "Mall 14 09:00 14 17:00 own", whose ids are s1, s2 and so on.
+pub fn roster_of(text: Str) -> List<Rostered> {
+  var planned = List<Rostered>()
+  if text.is_empty() { return planned }
+  for item in text.split(',') {
+    [store, start_date, start_time, end_date, end_time, word] =
+      item.words().list() else panic("that isn't a rostered shift")
+    slot = Slot {
+      id: "s{planned.size + 1}",
+      store,
+      start: moment("{start_date} {start_time}"),
+      end: moment("{end_date} {end_time}"),
+    }
+
+    planned.push(Rostered {
+      slot,
+      standing: Standing.from_name(word) else panic("no such standing"),
+    })
+  }
+
+  planned
 }

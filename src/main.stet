@@ -1,15 +1,17 @@
 // holiday-hours RULES
 //
 // CLOCK_URL, CLOCK_USER and CLOCK_PASSWORD say where the time clock is, and how to sign in.
+// ROSTER_URL, ROSTER_USER and ROSTER_PASSWORD do the same for the roster.
 import cli
 import error
 import io
 import settings
 import ./report
+import ./roster_service
 import ./rules
 import ./time_clock
 
-// Works out your expected hours from the time clock.
+// Works out your expected hours from the time clock, and compares them with the roster.
 data Options {
   rules: cli.File,  // a JSON file with your overtime and rounding rules
 }
@@ -40,7 +42,8 @@ fn run(options: Options) {
   }
 
   punches = ask("the time clock", () => time_clock.fetch_punches(time_clock.sign_in()))
-  io.write_stdout(report.render(punches, given)) catch e {
+  planned = ask("the roster", () => roster_service.fetch_roster(roster_service.sign_in()))
+  io.write_stdout(report.render(punches, planned, given)) catch e {
     fail Failure { problem: :output_lost, message: "the report is incomplete: {e}" }
   }
 }

@@ -6,14 +6,14 @@ import server/scenarios {
   Behavior, CommandResult, FakeResponse, PeerRequest, Peers, peer_address, run_command, set_peer,
   set_peer_behavior,
 }
-import ./helpers { punches_of }
+import ./helpers { punches_of, roster_of }
 import ./punches { Punch }
 
 with scenarios
 
 // ## The fake services
 
-shared type Services { punches: List<Punch> = [] }
+shared type Services { punches: List<Punch> = [], shifts: List<Text> = [], swaps: List<Text> = [] }
 
 Services is Peers {
   fn respond(edit self, request: PeerRequest) -> FakeResponse {
@@ -27,12 +27,36 @@ Services is Peers {
       ["GET", "workers", "clock-ann", "punches"] => {
         page_of(@punches.map(punch => owned_by("clock-ann", json.encode(punch))), request)
       }
+      ["GET", "workers", "roster-ann", "shifts"] => page_of(@shifts, request)
+      ["GET", "workers", "roster-ann", "swaps"] => page_of(@swaps, request)
       else => panic("the program asked for something else")
     }
   }
 }
 
 fn Services.set_punches(edit self, text: Str) { @punches = punches_of(text) }
+
+// Publishes shifts and swaps that leave the roster as the text describes it.
+fn Services.set_roster(edit self, text: Str) {
+  @shifts = []
+  @swaps = []
+  for each in roster_of(text) {
+    shift = json.encode(each.slot)
+    is_published = each.standing is :own | :giving | :given
+    if is_published { @shifts.push(owned_by("roster-ann", shift)) }
+    if each.standing is :own { continue }
+
+    @swaps.push(
+      json.object()
+        .put("id", "swap-{each.slot.id}")
+        .raw("shift", shift)
+        .put("from", if is_published { "roster-ann" } else { "bo" })
+        .put("to", if is_published { "bo" } else { "roster-ann" })
+        .put("status", if each.standing is :giving | :taking { "pending" } else { "approved" })
+        .finish()
+    )
+  }
+}
 
 with Peers = Services {}
 
@@ -64,6 +88,9 @@ fn with_services(scene: fn()) {
     "CLOCK_URL={peer_address("clock")}",
     "CLOCK_USER=ann",
     "CLOCK_PASSWORD=clock-secret",
+    "ROSTER_URL={peer_address("roster")}",
+    "ROSTER_USER=ann",
+    "ROSTER_PASSWORD=roster-secret",
   ]
   scenarios.run(main, autostart: false, settings: variables, files: [("rules", usual_rules)], scene)
 }
@@ -99,10 +126,31 @@ test "it prints the hours of each week, from all of the pages" {
   })
 }
 
+test "each shift is shown beside the roster, after swaps" {
+  with_services(() => {
+    Peers.set_punches(
+      "Mall in 14 08:55, Mall break 14 12:00, Mall back 14 12:30, Mall out 14 17:00, "
+        + "Quay in 15 22:00, Quay out 16 06:00, Mall in 17 09:00, Quay out 18 12:00"
+    )
+    Peers.set_roster(
+      "Mall 14 09:00 14 17:00 own, Quay 15 22:00 16 06:00 taken, Mall 17 09:00 17 13:00 given"
+    )
+    expect section(check_hours(), "Shifts") == [
+      "Date In Out Store Breaks Roster",
+      "Mon 2026-12-14 08:55 17:00 Mall 12:00-12:30 09:00-17:00",
+      "Tue 2026-12-15 22:00 06:00 Quay - 22:00-06:00 (taken in a swap)",
+      "Thu 2026-12-17 09:00 ? Mall - 09:00-13:00 (given away in a swap)",
+      "Fri 2026-12-18 ? 12:00 Quay - -",
+    ]
+  })
+}
+
 test "a wrong password is reported" {
   with_services(() => {
     expect check_hours("CLOCK_PASSWORD=wrong")
       == failed(3, "can't read the time clock: the user name or password was refused")
+    expect check_hours("ROSTER_PASSWORD=wrong")
+      == failed(3, "can't read the roster: the user name or password was refused")
   })
 }
 
@@ -116,7 +164,7 @@ test "a mistake in the setup has its own exit code" {
 
 test "a service that's down gives no report" {
   with_services(() => {
-    set_peer("clock", :status(503))
+    set_peer(each("clock", "roster"), :status(503))
     result = check_hours()
     expect result.exit_code == 3 and result.stdout.is_empty()
   })
@@ -142,5 +190,14 @@ test "a list that can't be trusted is refused" {
       == failed(3, "can't read the time clock: its pages don't lead to an end")
     expect check_with_page([record.replace("clock_in", "lunch")]).exit_code == 3
     expect check_with_page([record.replace("2026-12-14", "9999-12-31")]).exit_code == 3
+  })
+}
+
+test "a swap between two other people is refused" {
+  with_services(() => {
+    Peers.set_roster("Mall 14 09:00 14 17:00 taken")
+    body = "\{\"items\": [{Peers.swaps[0].replace("roster-ann", "cy")}]}"
+    set_peer_behavior("roster", Behavior { path: "/workers/roster-ann/swaps", body })
+    expect check_hours() == failed(3, "can't read the roster: it sent another worker's records")
   })
 }

@@ -3,14 +3,20 @@ import unicode
 import ./length { Length }
 import ./pay { Category }
 import ./punches { Punch }
+import ./roster { Rostered }
 import ./rounding { Rounding }
 import ./rules { Rules }
 import ./shifts { Shift }
 import ./timesheet { Timesheet }
+import ./visits { Visit }
 
-pub fn render(punches: [Punch], rules: Rules) -> Text {
+pub fn render(punches: [Punch], planned: [Rostered], rules: Rules) -> Text {
   worked = shifts.rebuild(punches, rules.longest_shift)
-  section("Expected hours", weeks_table(worked, rules))
+  matched = visits.match_up(worked, planned)
+  [
+    section("Expected hours", weeks_table(worked, rules)),
+    section("Shifts", shifts_table(matched, rules)),
+  ].join("\n")
 }
 
 fn section(title: Str, body: Str) -> Text {
@@ -36,4 +42,41 @@ fn weeks_table(worked: [Shift], rules: Rules) -> Text {
   }
 
   unicode.format_table(rows, [:left, :right, :right, :right, :right, :right])
+}
+
+fn shifts_table(matched: [Visit], rules: Rules) -> Text {
+  if matched.is_empty() { return "" }
+
+  var rows: List<List<Text>> = [["Date", "In", "Out", "Store", "Breaks", "Roster"]]
+  for visit in matched { rows.push(shift_row(visit, rules)) }
+  unicode.format_table(rows, [])
+}
+
+// A missing clock-in or clock-out is shown as a question mark.
+fn shift_row(visit: Visit, rules: Rules) -> List<Text> {
+  calendar = rules.calendar
+  first = visit.shift.first()
+  last = visit.shift.last()
+
+  breaks = visit.shift.stretches().filter(stretch => stretch.is_break()).map(stretch => {
+    note = if timesheet.is_paid(stretch, rules) { " (paid)" } else { "" }
+    "{calendar.show_time(stretch.start.at)}-{calendar.show_time(stretch.end.at)}{note}"
+  })
+
+  rostered = visit.rostered.map(each => {
+    "{calendar.show_time(each.slot.start)}-{calendar.show_time(each.slot.end)}{each.standing.note}"
+  })
+
+  [
+    calendar.show_date(first.at),
+    if first.kind is :clock_in { calendar.show_time(first.at) } else { "?" },
+    if last.kind is :clock_out { calendar.show_time(last.at) } else { "?" },
+    visit.shift.store(),
+    list_or_dash(breaks),
+    list_or_dash(rostered),
+  ]
+}
+
+fn list_or_dash(items: [Text]) -> Text {
+  if items.is_empty() { "-" } else { items.join(", ") }
 }

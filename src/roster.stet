@@ -1,0 +1,62 @@
+// The shifts that were planned, and whose they are after any swaps.
+import json { Json }
+import ./calendar { Instant }
+
+pub data Slot { id: Text, store: Text, start: Instant, end: Instant }
+  where start < end, "a shift must end after it starts"
+
+pub Slot is Json
+
+pub type SwapStatus = approved | pending | declined | canceled
+
+// Hands one shift from one worker to another. A trade is two of these.
+pub data Swap { shift: Slot, from: Text, to: Text, status: SwapStatus }
+
+pub table Standing | is_yours: Bool | note: Str {
+  own              | true           | ""
+  taken            | true           | " (taken in a swap)"
+  giving           | true           | " (a swap to give it away isn't approved)"
+  given            | false          | " (given away in a swap)"
+  taking           | false          | " (a swap to take it isn't approved)"
+}
+
+pub data Rostered { slot: Slot, standing: Standing }
+pub Rostered is Json
+
+// Lists the shifts that were published for the worker or offered to them, in order of time.
+pub fn follow_swaps(worker: Str, published: [Slot], swaps: [Swap]) -> List<Rostered> {
+  var tallies = Map.of(published, slot => (slot.id, Tally { slot, is_published: true }))
+  for swap in swaps {
+    if swap.status is :declined | :canceled { continue }
+    edit tally = tallies.get_or_insert(swap.shift.id, Tally { slot: swap.shift })
+    if swap.status is :pending {
+      if swap.from == worker { tally.is_giving = true }
+      if swap.to == worker { tally.is_taking = true }
+    } else {
+      if swap.from == worker { tally.net_taken -= 1 }
+      if swap.to == worker { tally.net_taken += 1 }
+    }
+  }
+
+  tallies
+    .map((_, tally) => Rostered { slot: tally.slot, standing: tally.standing() })
+    .sorted_by(rostered => rostered.slot.start)
+}
+
+// Swaps are counted and not replayed, so a chain of them can arrive in any order.
+data Tally {
+  slot: Slot,
+  is_published: Bool = false,
+  net_taken: Int = 0,
+  is_giving: Bool = false,
+  is_taking: Bool = false,
+}
+
+fn Tally.standing(self) -> Standing {
+  is_held = if @is_published { @net_taken >= 0 } else { @net_taken > 0 }
+  if not is_held {
+    return if @is_taking { :taking } else { :given }
+  }
+
+  if @is_giving { :giving } else if @is_published { :own } else { :taken }
+}

@@ -1,0 +1,41 @@
+import ./helpers { roster_of }
+
+fn shift() -> Slot { roster_of("Mall 14 09:00 14 17:00 own")[0].slot }
+
+fn handed(from: Str, to: Str, status: SwapStatus = :approved) -> Swap {
+  Swap { shift: shift(), from, to, status }
+}
+
+fn standings(published: [Slot], swaps: [Swap]) -> List<Standing> {
+  follow_swaps("ann", published, swaps).map(rostered => rostered.standing)
+}
+
+test "only an approved swap moves a shift" {
+  expect standings([shift()], []) == [:own]
+  expect standings([shift()], [handed("ann", "bo")]) == [:given]
+  expect standings([shift()], [handed("ann", "bo", :pending)]) == [:giving]
+  expect standings([], [handed("bo", "ann")]) == [:taken]
+  expect standings([], [handed("bo", "ann", :pending)]) == [:taking]
+
+  dropped = each(SwapStatus.declined, :canceled)
+  expect standings([shift()], [handed("ann", "bo", dropped)]) == [:own]
+  expect standings([], [handed("bo", "ann", dropped)]).is_empty()
+}
+
+type Worker = ann | bo | cy
+
+test "a chain of swaps ends with its last taker, in either order" (
+  first: Worker,
+  takers: List<Worker>,
+  is_reversed: Bool,
+) {
+  var holder = first, swaps = List<Swap>()
+  for taker in takers {
+    if holder is :ann or taker is :ann { swaps.push(handed(holder.name, taker.name)) }
+    holder = taker
+  }
+
+  if is_reversed { swaps.reverse() }
+  published: List<Slot> = if first is :ann { [shift()] } else { [] }
+  expect standings(published, swaps).any(standing => standing.is_yours) == (holder is :ann)
+}
