@@ -38,6 +38,9 @@ pub fn Calendar.workday(self, minute: Minute) -> Workday {
   }
 }
 
+// Returns the first date of the pay week that has this moment.
+pub fn Calendar.week_at(self, moment: Moment) -> time.Date { @workday(minute_of(moment)).week }
+
 // On the day of a clock change, the workday begins the first time that the clocks show its hour, or
 // when they would have shown it if they skip it.
 fn Calendar.start_of(self, date: time.Date) -> Minute {

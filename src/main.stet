@@ -43,7 +43,7 @@ fn run(options: Options) {
 
   punches = ask("the time clock", () => time_clock.fetch_punches(time_clock.sign_in()))
   planned = ask("the roster", () => roster_service.fetch_roster(roster_service.sign_in()))
-  io.write_stdout(report.render(punches, planned, given)) catch e {
+  io.write_stdout(report.render(punches, planned, Clock.now(), given)) catch e {
     fail Failure { problem: :output_lost, message: "the report is incomplete: {e}" }
   }
 }

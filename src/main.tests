@@ -122,7 +122,7 @@ test "it prints the hours of each week, from all of the pages" {
 
     Peers.set_punches("Mall in 20 08:55, Mall out 20 15:00, Quay in 20 20:00, Quay out 21 01:05")
     expect weeks(check_hours())
-      == ["2026-12-14 8:00 2:00 0:00 10:00 10:05", "2026-12-21 1:00 0:00 0:00 1:00 1:05"]
+      == ["2026-12-14 8:00 2:00 0:00 10:00 10:05 2", "2026-12-21 1:00 0:00 0:00 1:00 1:05 0"]
   })
 }
 
@@ -199,5 +199,38 @@ test "a swap between two other people is refused" {
     body = "\{\"items\": [{Peers.swaps[0].replace("roster-ann", "cy")}]}"
     set_peer_behavior("roster", Behavior { path: "/workers/roster-ann/swaps", body })
     expect check_hours() == failed(3, "can't read the roster: it sent another worker's records")
+  })
+}
+
+// ## Questions
+
+test "the roster never fills in a missing punch" {
+  with_services(() => {
+    Peers.set_punches("Mall in 14 09:00, Mall out 15 17:00")
+    Peers.set_roster(
+      "Mall 14 09:00 14 17:00 own, Mall 15 09:00 15 17:00 taken, Mall 21 09:00 21 17:00 own"
+    )
+    result = check_hours()
+    expect weeks(result)
+      == ["2026-12-14 0:00 0:00 0:00 0:00 0:00 2", "2026-12-21 0:00 0:00 0:00 0:00 0:00 1"]
+
+    asked = section(result, "Questions")
+    expect asked[0].starts_with("- Mall has no clock-out")
+    expect asked[1].starts_with("- Mall has no clock-in")
+    expect asked[2].contains("it has no punches")
+  })
+}
+
+test "a clock-out that's entered ahead of time isn't counted" {
+  with_services(() => {
+    Peers.set_punches("Mall in 2027-03-01 08:00, Mall out 2027-03-01 16:00")
+    expect weeks(check_hours()) == ["2027-03-01 0:00 0:00 0:00 0:00 0:00 1"]
+  })
+}
+
+test "a store's name can't control the terminal" {
+  with_services(() => {
+    result = check_with_page([record.replace(`"A"`, `"A\u001b[2J\nB"`)])
+    expect section(result, "Questions").size == 1 and not result.stdout.has(0x1b)
   })
 }

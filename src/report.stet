@@ -1,8 +1,10 @@
 // Lays out what the command prints.
+import printf
 import unicode
 import ./length { Length }
 import ./pay { Category }
 import ./punches { Punch }
+import ./questions { Question }
 import ./roster { Rostered }
 import ./rounding { Rounding }
 import ./rules { Rules }
@@ -10,12 +12,14 @@ import ./shifts { Shift }
 import ./timesheet { Timesheet }
 import ./visits { Visit }
 
-pub fn render(punches: [Punch], planned: [Rostered], rules: Rules) -> Text {
-  worked = shifts.rebuild(punches, rules.longest_shift)
+pub fn render(punches: [Punch], planned: [Rostered], now: Moment, rules: Rules) -> Text {
+  worked = timesheet.shifts_until(now, punches, rules)
   matched = visits.match_up(worked, planned)
+  asked = questions.ask(punches, matched, planned, now, rules)
   [
-    section("Expected hours", weeks_table(worked, rules)),
+    section("Expected hours", weeks_table(worked, asked, rules)),
     section("Shifts", shifts_table(matched, rules)),
+    section("Questions", bullets(asked.map(question => question.text))),
   ].join("\n")
 }
 
@@ -24,24 +28,31 @@ fn section(title: Str, body: Str) -> Text {
   "{title}\n{lines.map(line => "  {line}\n").join("")}"
 }
 
-fn weeks_table(worked: [Shift], rules: Rules) -> Text {
+// The items may hold text from a service, which mustn't be able to control the terminal.
+fn bullets(items: [Text]) -> Text {
+  items.map(item => "- {printf.replace_control_chars(item)}\n").join("")
+}
+
+fn weeks_table(worked: [Shift], asked: [Question], rules: Rules) -> Text {
   expected = Timesheet(worked, rules)
   unrounded = Timesheet(worked, Rules { ..rules, rounding: Rounding { minutes: 1 } })
-  weeks = Set.of(expected.weeks() + unrounded.weeks()).keys().sorted()
+  asked_in = asked.group_by(question => rules.calendar.week_at(question.at))
+  weeks = Set.of(expected.weeks() + unrounded.weeks() + asked_in.keys()).keys().sorted()
   if weeks.is_empty() { return "" }
 
   var heading: List<Text> = ["Week of"]
   heading += Category.all.map(category => "{category.title}")
-  heading += ["Total", "Before rounding"]
+  heading += ["Total", "Before rounding", "Questions"]
 
   var rows: List<List<Text>> = [heading]
   for week in weeks {
     var minutes = Category.all.map(category => expected.minutes_in(week, category))
     minutes += [expected.total(week), unrounded.total(week)]
-    rows.push(["{week}"] + minutes.map(count => "{Length { minutes: count }}"))
+    hours = minutes.map(count => "{Length { minutes: count }}")
+    rows.push(["{week}"] + hours + ["{asked_in.get(week)?.size else 0}"])
   }
 
-  unicode.format_table(rows, [:left, :right, :right, :right, :right, :right])
+  unicode.format_table(rows, heading.map(title => if title == heading[0] { :left } else { :right }))
 }
 
 fn shifts_table(matched: [Visit], rules: Rules) -> Text {

@@ -14,6 +14,7 @@ pub data Rules {
   rounding: Rounding,
   paid_breaks_up_to: Duration?,
   longest_shift: Duration,
+  roster_tolerance: Duration,
 }
 
 data RulesFile is Json {
@@ -24,6 +25,7 @@ data RulesFile is Json {
   rounding: Rounding = Rounding { minutes: 1 },
   paid_breaks_up_to: Length? = none,
   longest_shift: Length = Length { minutes: 16 * 60 },
+  roster_tolerance: Length = Length { minutes: 15 },
 } where longest_shift.minutes > 0, "longest_shift must be more than 0:00"
 
 // A name that isn't known is refused, since a misspelled rule would silently change the hours.
@@ -42,6 +44,7 @@ pub fn parse(source: [u8]) -> Rules {
     rounding: file.rounding,
     paid_breaks_up_to: file.paid_breaks_up_to.map(length => 1m * length.minutes),
     longest_shift: 1m * file.longest_shift.minutes,
+    roster_tolerance: 1m * file.roster_tolerance.minutes,
   }
 }
 

@@ -6,6 +6,11 @@ import ./punches { Punch }
 import ./rules { Rules }
 import ./shifts { Shift, Stretch }
 
+// A punch that's dated after `now` can't be a record of work, so it's left out.
+pub fn shifts_until(now: Moment, punches: [Punch], rules: Rules) -> List<Shift> {
+  shifts.rebuild(punches.filter(punch => punch.at <= now), rules.longest_shift)
+}
+
 pub type Timesheet { minutes: Map<(time.Date, Category), Int> }
 
 pub fn Timesheet.new(worked: [Shift], rules: Rules) -> Timesheet {

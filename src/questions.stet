@@ -1,0 +1,136 @@
+// What the worker should ask about, where the records are incomplete or disagree.
+import ./calendar { Calendar, minute_of }
+import ./length { Length }
+import ./punches { Punch }
+import ./roster { Rostered }
+import ./rules { Rules }
+import ./shifts { Gap, Shift, Stretch }
+import ./visits { Visit }
+
+// `at` is the time that the question is about.
+pub data Question { at: Moment, text: Text }
+
+// Returns the questions in order of time.
+pub fn ask(
+  punches: [Punch],
+  matched: [Visit],
+  planned: [Rostered],
+  now: Moment,
+  rules: Rules,
+) -> List<Question> {
+  var questions = about_overlaps(matched, rules.calendar)
+  for at, visit in matched {
+    may_go_on = at == matched.size - 1 and now - visit.shift.first().at <= rules.longest_shift
+    for gap in visit.shift.gaps() {
+      if may_go_on and gap.before is none { continue }
+      questions.push(about_gap(gap, visit, rules.calendar))
+    }
+
+    if about_unrostered(visit, rules.calendar) is some(question) { questions.push(question) }
+  }
+
+  clocked = shifts_by_slot(matched)
+  for each in planned {
+    if not each.standing.is_yours or each.slot.end > now { continue }
+    if about_rostered(each, clocked.get(each.slot.id) else [], rules) is some(question) {
+      questions.push(question)
+    }
+  }
+
+  for punch in punches {
+    if punch.at > now { questions.push(about_future(punch, rules.calendar)) }
+  }
+
+  questions.sorted_by(question => question.at)
+}
+
+fn about_gap(gap: Gap, visit: Visit, calendar: Calendar) -> Question {
+  var bounds = List<Text>()
+  if gap.after is some(punch) { bounds.push("after the {named(punch, calendar)}") }
+  if gap.before is some(punch) { bounds.push("before the {named(punch, calendar)}") }
+
+  var text = "{visit.shift.store()} has no {gap.missing} {bounds.join(" and ")}."
+  text += " That time isn't counted. When was it?"
+  for each in visit.rostered {
+    range = calendar.show_range(each.slot.start, each.slot.end)
+    text += " The roster only planned {range}{each.standing.note}."
+  }
+
+  Question { at: gap.after?.at else visit.shift.first().at, text }
+}
+
+fn about_overlaps(matched: [Visit], calendar: Calendar) -> List<Question> {
+  work = matched
+    .flat_map(visit => visit.shift.stretches())
+    .filter(stretch => not stretch.is_break())
+    .sorted_by(stretch => stretch.start.at)
+
+  var questions = List<Question>(), last_to_end: Stretch? = none
+  for stretch in work {
+    if last_to_end is some(earlier) {
+      start = stretch.start.at
+      end = min(earlier.end.at, stretch.end.at)
+      if minute_of(start) < minute_of(end) {
+        text = "You were clocked in at both {earlier.start.store} and {stretch.start.store} from "
+          + "{calendar.show_range(start, end)}. That time is counted once. Where were you?"
+        questions.push(Question { at: start, text })
+      }
+
+      if earlier.end.at >= stretch.end.at { continue }
+    }
+
+    last_to_end = stretch
+  }
+
+  questions
+}
+
+fn about_unrostered(visit: Visit, calendar: Calendar) -> Question? {
+  if visit.shift.stretches().is_empty() { return none }
+  if visit.rostered.any(each => each.standing.is_yours) { return none }
+
+  start = visit.shift.first().at
+  note = visit.rostered.first()?.standing.note else ""
+  text = "Your shift at {visit.shift.store()} from {calendar.show(start)} isn't on your "
+    + "roster{note}. It's counted. Does payroll know that you worked it?"
+  Question { at: start, text }
+}
+
+fn shifts_by_slot(matched: [Visit]) -> Map<Text, List<Shift>> {
+  var clocked = Map<Text, List<Shift>>()
+  for visit in matched {
+    for each in visit.rostered { clocked.get_or_insert(each.slot.id, []).push(visit.shift) }
+  }
+
+  clocked
+}
+
+fn about_rostered(rostered: Rostered, clocked: [Shift], rules: Rules) -> Question? {
+  slot = rostered.slot
+  planned = "You were rostered at {slot.store} for "
+    + "{rules.calendar.show_range(slot.start, slot.end)}{rostered.standing.note}"
+  if clocked.is_empty() {
+    text = "{planned}, but it has no punches. Nothing is counted. Did you work it?"
+    return Question { at: slot.start, text }
+  }
+
+  // A missing punch has a question of its own.
+  if clocked.any(shift => not shift.gaps().is_empty()) { return none }
+
+  var absent = slot.end - slot.start
+  for shift in clocked { absent -= visits.overlap(shift, slot) }
+  minutes = absent / 1m
+  if 1m * minutes <= rules.roster_tolerance { return none }
+  text = "{planned}, but weren't clocked in for {Length { minutes }} of it. Did you work that time?"
+  Question { at: slot.start, text }
+}
+
+fn about_future(punch: Punch, calendar: Calendar) -> Question {
+  text = "{punch.store} has a {named(punch, calendar)}, which is still to come. It isn't counted. "
+    + "Who entered it?"
+  Question { at: punch.at, text }
+}
+
+fn named(punch: Punch, calendar: Calendar) -> Text {
+  "{punch.kind.title} on {calendar.show(punch.at)}"
+}
