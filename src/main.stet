@@ -1,30 +1,62 @@
-// holiday-hours RULES
+// holiday-hours RULES FOLDER
 //
 // CLOCK_URL, CLOCK_USER and CLOCK_PASSWORD say where the time clock is, and how to sign in.
 // ROSTER_URL, ROSTER_USER and ROSTER_PASSWORD do the same for the roster.
 import cli
 import error
 import io
+import json
 import settings
+import ./history { History, Records, Worker }
 import ./report
 import ./roster_service
 import ./rules
 import ./time_clock
 
-// Works out your expected hours from the time clock, and compares them with the roster.
-data Options {
-  rules: cli.File,  // a JSON file with your overtime and rounding rules
+// What's saved begins with all of the runs that were there, so no punch is lost.
+claim before save(_, updated) {
+  last load returned saved
+    and (saved is none or (saved is some(earlier) and extends(updated, earlier)))
 }
 
-Options is cli.Cli { rules as "RULES" }
+claim never uses files except [files.read, save, lock]
+
+spec fn extends(updated: History, earlier: History) -> Bool {
+  updated.runs.size > earlier.runs.size
+    and identical(updated.runs[..earlier.runs.size], earlier.runs)
+}
+
+// Works out your expected hours from the time clock, and compares them with the roster.
+data Options {
+  rules: cli.File,   // a JSON file with your overtime and rounding rules
+  folder: cli.File,  // where to keep every punch that has been seen
+}
+
+Options is cli.Cli { rules as "RULES", folder as "FOLDER" }
 
 table Problem | exit_code: u8 {
   bad_setup   | 2
   no_records  | 3
+  no_history  | 4
   output_lost | 5
 }
 
 data Failure { problem: Problem, message: LogLine }
+
+fn lock(folder: Path) -> io.Lock {
+  io.make_private_folders(folder)
+  io.lock("{folder}/")
+}
+
+// A file that can't be read is a failure, since starting afresh would overwrite it.
+fn load(folder: Path) -> History? {
+  saved = io.read("{folder}/history.json") catch io.Error { reason: :missing, .. } { return none }
+  json.decode_saved<History>(saved)
+}
+
+fn save(folder: Path, updated: History) {
+  io.save_private("{folder}/history.json", json.pretty(json.encode(updated)))
+}
 
 // Runs calls to one service, and says which it was if they fail.
 fn ask<T: Owned>(name: LogLine, calls: fn() -> T fails settings.Invalid | error.Error) -> T {
@@ -36,14 +68,52 @@ fn ask<T: Owned>(name: LogLine, calls: fn() -> T fails settings.Invalid | error.
   }
 }
 
+fn fetch() -> (Worker, Records) {
+  clock = ask("the time clock", () => time_clock.sign_in())
+  roster = ask("the roster", () => roster_service.sign_in())
+  punches = ask("the time clock", () => time_clock.fetch_punches(clock))
+  planned = ask("the roster", () => roster_service.fetch_roster(roster))
+  records = Records {
+    punches: Map.of(punches, punch => (punch.id, punch)),
+    roster: Map.of(planned, rostered => (rostered.slot.id, rostered)),
+  }
+
+  (Worker { clock: clock.worker, roster: roster.worker }, records)
+}
+
+// Fetches the worker's records, and adds them to the history.
+fn update(folder: Path) -> History {
+  // The lock covers the fetch too. Otherwise a slower run could save older records last, and they
+  // would look like edits.
+  _lock = lock(folder) catch e {
+    fail Failure { problem: :no_history, message: "can't use the history's folder: {e}" }
+  }
+
+  saved = load(folder) catch e {
+    fail Failure { problem: :no_history, message: "can't read the history: {e}" }
+  }
+
+  now = Clock.now()
+  (worker, records) = fetch()
+  var updated = saved else History(worker)
+  if updated.worker != worker {
+    fail Failure { problem: :no_history, message: "that folder has another worker's history" }
+  }
+
+  updated.add_run(now, records)
+  save(folder, updated) catch e {
+    fail Failure { problem: :no_history, message: "can't save the history: {e}" }
+  }
+
+  updated
+}
+
 fn run(options: Options) {
   given = rules.parse(io.read(options.rules.path())) catch e {
     fail Failure { problem: :bad_setup, message: "can't read the rules: {e}" }
   }
 
-  punches = ask("the time clock", () => time_clock.fetch_punches(time_clock.sign_in()))
-  planned = ask("the roster", () => roster_service.fetch_roster(roster_service.sign_in()))
-  io.write_stdout(report.render(punches, planned, Clock.now(), given)) catch e {
+  io.write_stdout(report.render(update(options.folder.path()), given)) catch io.Error(e) {
     fail Failure { problem: :output_lost, message: "the report is incomplete: {e}" }
   }
 }

@@ -2,9 +2,10 @@
 // 2027-03-01 at 09:00 UTC.
 import codec
 import json
+import tasks
 import server/scenarios {
-  Behavior, CommandResult, FakeResponse, PeerRequest, Peers, peer_address, run_command, set_peer,
-  set_peer_behavior,
+  Behavior, CommandResult, FakeResponse, PeerRequest, Peers, peer_address, read_file, run_command,
+  write_file, set_peer, set_peer_behavior,
 }
 import ./helpers { punches_of, roster_of }
 import ./punches { Punch }
@@ -95,7 +96,7 @@ fn with_services(scene: fn()) {
   scenarios.run(main, autostart: false, settings: variables, files: [("rules", usual_rules)], scene)
 }
 
-fn check_hours(variables: Str = "") -> CommandResult { run_command("{variables} rules") }
+fn check_hours(variables: Str = "") -> CommandResult { run_command("{variables} rules kept") }
 
 // Returns the lines under a title of the report, with each run of spaces shortened to one.
 fn section(result: CommandResult, title: Str) -> List<Text> {
@@ -157,7 +158,7 @@ test "a wrong password is reported" {
 test "a mistake in the setup has its own exit code" {
   with_services(() => {
     expect check_hours(each("CLOCK_URL=", "CLOCK_USER=", "CLOCK_PASSWORD=")).exit_code == 2
-    expect run_command("nowhere")
+    expect run_command("nowhere kept")
       == failed(2, `can't read the rules: "nowhere": no such file or folder`)
   })
 }
@@ -232,5 +233,89 @@ test "a store's name can't control the terminal" {
   with_services(() => {
     result = check_with_page([record.replace(`"A"`, `"A\u001b[2J\nB"`)])
     expect section(result, "Questions").size == 1 and not result.stdout.has(0x1b)
+  })
+}
+
+// ## The history
+
+const monday: Str = "Mall in 14 09:00, Mall out 14 17:00"
+const shorter_monday: Str = "Mall in 14 09:00, Mall out 14 16:00"
+
+// Lists each saved version of a punch by its time of day.
+fn versions_of(id: Str) -> List<Text> {
+  saved = json.decode_saved<History>(
+    read_file("kept/history.json") else panic("nothing is saved")
+  ) catch e {
+    panic("{e}")
+  }
+
+  saved.runs.filter_map(run => run.punches.get(id)).map(version => {
+    if version is some(punch) { "{punch.at}"[11..16] } else { "removed" }
+  })
+}
+
+test "a punch is kept when the server changes or removes it" {
+  with_services(() => {
+    for punched in [monday, monday, shorter_monday, "Mall in 14 09:00", monday] {
+      Peers.set_punches(punched)
+      expect check_hours().exit_code == 0
+    }
+
+    expect versions_of("p1") == ["09:00"]
+    expect versions_of("p2") == ["17:00", "16:00", "removed", "17:00"]
+  })
+}
+
+test "whatever fails, no punch is lost or taken to be removed" {
+  with_services(() => {
+    tuesday = "Mall in 15 09:00, Mall out 15 17:00"
+    Peers.set_punches("{monday}, {tuesday}")
+    expect check_hours().exit_code == 0
+
+    Peers.set_punches("{shorter_monday}, {tuesday}")
+    result = simulate(() => check_hours())
+    expect versions_of("p2")[0] == "17:00"
+    if result.exit_code == 0 { expect versions_of("p2") == ["17:00", "16:00"] }
+
+    expect check_hours().exit_code == 0
+    expect versions_of("p2") == ["17:00", "16:00"] and versions_of("p4") == ["17:00"]
+  })
+}
+
+test "runs at the same time take turns, and all are saved" {
+  with_services(() => {
+    Peers.set_punches(monday)
+    results = simulate(only: [], () => tasks.map_index(3, _ => check_hours()))
+    expect results.all(result => result.exit_code == 0)
+    expect versions_of("p2") == ["17:00"]
+    expect (read_file("kept/history.json") else "").count(`"punches"`) == 3
+  })
+}
+
+test "a damaged history is left as it is" {
+  with_services(() => {
+    damaged = each("", `{"worker": {"clock": "clock-ann", "roster": "roster-ann"}, "runs": [`)
+    write_file("kept/history.json", damaged)
+    expect check_hours().exit_code == 4
+    expect read_file("kept/history.json") == damaged
+  })
+}
+
+test "two workers' records are never mixed" {
+  with_services(() => {
+    other = `{"worker": {"clock": "bo", "roster": "roster-ann"}, "runs": []}`
+    write_file("kept/history.json", other)
+    expect check_hours() == failed(4, "that folder has another worker's history")
+    expect read_file("kept/history.json") == other
+  })
+}
+
+test "neither another worker's punch nor a password is saved" {
+  with_services(() => {
+    expect check_hours().exit_code == 0
+    saved = read_file("kept/history.json") else panic("nothing is saved")
+    expect not saved.contains("secret")
+    expect check_with_page([record.replace("clock-ann", "bo")]).exit_code == 3
+    expect read_file("kept/history.json") == saved
   })
 }

@@ -1,18 +1,25 @@
 // Lays out what the command prints.
 import printf
 import unicode
+import ./history { History }
 import ./length { Length }
 import ./pay { Category }
-import ./punches { Punch }
 import ./questions { Question }
-import ./roster { Rostered }
 import ./rounding { Rounding }
 import ./rules { Rules }
 import ./shifts { Shift }
 import ./timesheet { Timesheet }
 import ./visits { Visit }
 
-pub fn render(punches: [Punch], planned: [Rostered], now: Moment, rules: Rules) -> Text {
+// Reports on the records as the last run found them.
+pub fn render(history: History, rules: Rules) -> Text {
+  require not history.runs.is_empty()
+
+  now = history.runs[history.runs.size - 1].at
+  latest = history.latest()
+  punches = latest.punches.values()
+  planned = latest.roster.values().sorted_by(rostered => rostered.slot.start)
+
   worked = timesheet.shifts_until(now, punches, rules)
   matched = visits.match_up(worked, planned)
   asked = questions.ask(punches, matched, planned, now, rules)

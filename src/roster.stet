@@ -23,7 +23,7 @@ pub table Standing | is_yours: Bool | note: Str {
 pub data Rostered { slot: Slot, standing: Standing }
 pub Rostered is Json
 
-// Lists the shifts that were published for the worker or offered to them, in order of time.
+// Lists the shifts that were published for the worker or offered to them.
 pub fn follow_swaps(worker: Str, published: [Slot], swaps: [Swap]) -> List<Rostered> {
   var tallies = Map.of(published, slot => (slot.id, Tally { slot, is_published: true }))
   for swap in swaps {
@@ -38,9 +38,7 @@ pub fn follow_swaps(worker: Str, published: [Slot], swaps: [Swap]) -> List<Roste
     }
   }
 
-  tallies
-    .map((_, tally) => Rostered { slot: tally.slot, standing: tally.standing() })
-    .sorted_by(rostered => rostered.slot.start)
+  tallies.map((_, tally) => Rostered { slot: tally.slot, standing: tally.standing() })
 }
 
 // Swaps are counted and not replayed, so a chain of them can arrive in any order.

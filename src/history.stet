@@ -1,0 +1,59 @@
+// Every version of every record that a run has seen. It's only ever added to.
+import json { Json }
+import ./calendar { Instant }
+import ./changes
+import ./punches { Punch }
+import ./roster { Rostered }
+
+// The worker's id at each service.
+pub data Worker { clock: Text, roster: Text }
+
+// What the services hold at one time, by id.
+pub data Records { punches: Map<Text, Punch> = Map(), roster: Map<Text, Rostered> = Map() }
+
+// What one run found to be new or different. A record that had been removed is none.
+pub data Run { at: Instant, punches: Map<Text, Punch?>, roster: Map<Text, Rostered?> }
+
+pub type History { pub readonly worker: Worker, pub readonly runs: List<Run> = [] }
+pub History is Json { is_saved = true }
+
+pub fn History.new(take worker: Worker) -> History { History { worker } }
+
+pub fn History.add_run(edit self, at: Instant, fetched: Records) {
+  // Earlier runs stay as they were.
+  claim @runs.size == (old @runs).size + 1 and identical(@runs[..@runs.size - 1], old @runs)
+
+  // Each punch is now on record as the clock has it.
+  claim every id: Text { last_seen(@runs, id) == fetched.punches.get(id) }
+
+  known = @latest()
+  @runs.push(Run {
+    at,
+    punches: changes.between(known.punches, fetched.punches),
+    roster: changes.between(known.roster, fetched.roster),
+  })
+}
+
+// Returns the records as the last run found them.
+pub fn History.latest(self) -> Records {
+  claim every id: Text { result.punches.get(id) == last_seen(@runs, id) }
+
+  var records = Records {}
+  for done, run in @runs {
+    invariant every id: Text { records.punches.get(id) == last_seen(@runs[..done], id) }
+
+    records.apply(run)
+  }
+
+  records
+}
+
+pub fn Records.apply(edit self, run: Run) {
+  changes.apply(edit @punches, run.punches)
+  changes.apply(edit @roster, run.roster)
+}
+
+spec fn last_seen(runs: [Run], id: Text) -> Punch? {
+  run = runs.last() else return none
+  if run.punches.get(id) is some(version) { version } else { last_seen(runs[..runs.size - 1], id) }
+}
