@@ -31,6 +31,7 @@ pub fn calendar_in(
 // Reads punches such as "Mall in 14 09:00, Mall break 14 12:00", whose ids are p1, p2 and so on.
 pub fn punches_of(text: Str) -> List<Punch> {
   var punches = List<Punch>()
+  if text.is_empty() { return punches }
   for item in text.split(',') {
     [store, word, date, time_of_day] = item.words().list() else panic("that isn't a punch")
     kind: Kind = match word {

@@ -5,7 +5,7 @@ import json
 import tasks
 import server/scenarios {
   Behavior, CommandResult, FakeResponse, PeerRequest, Peers, peer_address, read_file, run_command,
-  write_file, set_peer, set_peer_behavior,
+  wait, write_file, set_peer, set_peer_behavior,
 }
 import ./helpers { punches_of, roster_of }
 import ./punches { Punch }
@@ -122,8 +122,10 @@ test "it prints the hours of each week, from all of the pages" {
     expect section(check_hours(), "Expected hours") == ["None."]
 
     Peers.set_punches("Mall in 20 08:55, Mall out 20 15:00, Quay in 20 20:00, Quay out 21 01:05")
-    expect weeks(check_hours())
-      == ["2026-12-14 8:00 2:00 0:00 10:00 10:05 2", "2026-12-21 1:00 0:00 0:00 1:00 1:05 0"]
+    expect weeks(check_hours()) == [
+      "2026-12-14 8:00 2:00 0:00 10:00 10:05 0:00 2",
+      "2026-12-21 1:00 0:00 0:00 1:00 1:05 0:00 0",
+    ]
   })
 }
 
@@ -212,8 +214,10 @@ test "the roster never fills in a missing punch" {
       "Mall 14 09:00 14 17:00 own, Mall 15 09:00 15 17:00 taken, Mall 21 09:00 21 17:00 own"
     )
     result = check_hours()
-    expect weeks(result)
-      == ["2026-12-14 0:00 0:00 0:00 0:00 0:00 2", "2026-12-21 0:00 0:00 0:00 0:00 0:00 1"]
+    expect weeks(result) == [
+      "2026-12-14 0:00 0:00 0:00 0:00 0:00 0:00 2",
+      "2026-12-21 0:00 0:00 0:00 0:00 0:00 0:00 1",
+    ]
 
     asked = section(result, "Questions")
     expect asked[0].starts_with("- Mall has no clock-out")
@@ -225,7 +229,7 @@ test "the roster never fills in a missing punch" {
 test "a clock-out that's entered ahead of time isn't counted" {
   with_services(() => {
     Peers.set_punches("Mall in 2027-03-01 08:00, Mall out 2027-03-01 16:00")
-    expect weeks(check_hours()) == ["2027-03-01 0:00 0:00 0:00 0:00 0:00 1"]
+    expect weeks(check_hours()) == ["2027-03-01 0:00 0:00 0:00 0:00 0:00 0:00 1"]
   })
 }
 
@@ -317,5 +321,102 @@ test "neither another worker's punch nor a password is saved" {
     expect not saved.contains("secret")
     expect check_with_page([record.replace("clock-ann", "bo")]).exit_code == 3
     expect read_file("kept/history.json") == saved
+  })
+}
+
+// ## Edits
+
+test "an edit is reported with what it did to the hours, and stays in later reports" {
+  with_services(() => {
+    Peers.set_punches("Mall in 14 09:00, Mall out 14 18:00")
+    expect section(check_hours(), "Edits")
+      == ["This is the first run, so there's nothing to compare with."]
+
+    wait(1h)
+    Peers.set_punches(shorter_monday)
+    edited = check_hours()
+    expected: List<Text> = [
+      "- The clock-out at Mall on Mon 2026-12-14 18:00 was changed to a clock-out at Mall on "
+        + "Mon 2026-12-14 16:00. Is that right?",
+      "- In the week of 2026-12-14, these edits took regular from 8:00 to 7:00 and overtime from "
+        + "1:00 to 0:00.",
+    ]
+    expect section(edited, "Edits since the last run, on Mon 2027-03-01 09:00") == expected
+    expect weeks(edited) == ["2026-12-14 7:00 0:00 0:00 7:00 7:00 9:00 1"]
+
+    later = check_hours()
+    expect section(later, "Edits since the last run") == ["None."]
+    expect section(later, "Earlier edits, noticed on Mon 2027-03-01 10:00") == expected
+    expect weeks(later) == weeks(edited)
+  })
+}
+
+test "a shift that vanishes from both services is still accounted for" {
+  with_services(() => {
+    Peers.set_punches(monday)
+    Peers.set_roster("Mall 14 09:00 14 17:00 own")
+    expect check_hours().exit_code == 0
+
+    Peers.set_punches("")
+    Peers.set_roster("")
+    result = check_hours()
+    expect weeks(result) == ["2026-12-14 0:00 0:00 0:00 0:00 0:00 8:00 0"]
+    expect section(result, "Edits since") == [
+      "- The clock-in at Mall on Mon 2026-12-14 09:00 was removed. Why?",
+      "- The clock-out at Mall on Mon 2026-12-14 17:00 was removed. Why?",
+      "- Your rostered shift at Mall for Mon 2026-12-14 09:00 to 17:00 was removed. Did you know?",
+      "- In the week of 2026-12-14, these edits took regular from 8:00 to 0:00.",
+    ]
+  })
+}
+
+test "a break that's slipped in afterward is an edit, and new work isn't" {
+  with_services(() => {
+    Peers.set_punches(monday)
+    expect check_hours().exit_code == 0
+
+    wait(3h)
+    Peers.set_punches(
+      "{monday}, Mall break 14 12:00, Mall back 14 12:30:05, "
+        + "Mall in 2027-03-01 10:00, Mall out 2027-03-01 11:00"
+    )
+    expect section(check_hours(), "Edits since") == [
+      "- A break start at Mall on Mon 2026-12-14 12:00 was added afterward. Is it right?",
+      "- A break end at Mall on Mon 2026-12-14 12:30 and 5 s was added afterward. Is it right?",
+      "- In the week of 2026-12-14, these edits took regular from 8:00 to 7:30.",
+    ]
+  })
+}
+
+test "an edit during a shift shows its effect once the shift is over" {
+  with_services(() => {
+    for clock_in in ["08:00", "08:30"] {
+      Peers.set_punches("Mall in 2027-03-01 {clock_in}")
+      expect check_hours().exit_code == 0
+    }
+
+    wait(4h)
+    Peers.set_punches("Mall in 2027-03-01 08:30, Mall out 2027-03-01 12:00")
+    expect section(check_hours(), "Earlier edits")[1].ends_with("regular from 4:00 to 3:30.")
+  })
+}
+
+test "a change to the roster is only an edit if the shift is past" {
+  with_services(() => {
+    Peers.set_roster(
+      "A 14 09:00 14 17:00 own, A 15 09:00 15 17:00 own, A 16 09:00 16 17:00 own, "
+        + "A 2027-03-02 09:00 2027-03-02 17:00 own"
+    )
+    expect check_hours().exit_code == 0
+
+    Peers.set_roster(
+      "A 14 09:00 14 13:00 own, A 15 09:00 15 17:00 given, A 16 09:00 16 17:00 giving"
+    )
+    expect section(check_hours(), "Edits since") == [
+      "- Your rostered shift at A for Mon 2026-12-14 09:00 to 17:00 was moved to A for "
+        + "Mon 2026-12-14 09:00 to 13:00. Did you know?",
+      "- Your rostered shift at A for Tue 2026-12-15 09:00 to 17:00 is no longer yours "
+        + "(given away in a swap). Did you know?",
+    ]
   })
 }

@@ -2,7 +2,7 @@ import ./helpers { moment, punches_of, roster_of, rules_with }
 import ./timesheet
 
 fn asked(punched: Str, rostered: Str, now: Str = "31 00:00") -> List<Text> {
-  punches = if punched.is_empty() { [] } else { punches_of(punched) }
+  punches = punches_of(punched)
   planned = roster_of(rostered)
   worked = timesheet.shifts_until(moment(now), punches, rules_with())
   ask(punches, visits.match_up(worked, planned), planned, moment(now), rules_with())

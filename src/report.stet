@@ -1,6 +1,9 @@
 // Lays out what the command prints.
 import printf
 import unicode
+import ./calendar { Calendar }
+import ./edit_report
+import ./edits { Revision }
 import ./history { History }
 import ./length { Length }
 import ./pay { Category }
@@ -23,10 +26,13 @@ pub fn render(history: History, rules: Rules) -> Text {
   worked = timesheet.shifts_until(now, punches, rules)
   matched = visits.match_up(worked, planned)
   asked = questions.ask(punches, matched, planned, now, rules)
+  revisions = edits.revisions(history)
+  sheets = edits.timesheets(revisions, latest.punches, now, rules)
   [
-    section("Expected hours", weeks_table(worked, asked, rules)),
+    section("Expected hours", weeks_table(worked, sheets[0], asked, rules)),
     section("Shifts", shifts_table(matched, rules)),
     section("Questions", bullets(asked.map(question => question.text))),
+    edit_sections(revisions, sheets, rules.calendar),
   ].join("\n")
 }
 
@@ -40,21 +46,23 @@ fn bullets(items: [Text]) -> Text {
   items.map(item => "- {printf.replace_control_chars(item)}\n").join("")
 }
 
-fn weeks_table(worked: [Shift], asked: [Question], rules: Rules) -> Text {
+fn weeks_table(worked: [Shift], unedited: Timesheet, asked: [Question], rules: Rules) -> Text {
   expected = Timesheet(worked, rules)
   unrounded = Timesheet(worked, Rules { ..rules, rounding: Rounding { minutes: 1 } })
   asked_in = asked.group_by(question => rules.calendar.week_at(question.at))
-  weeks = Set.of(expected.weeks() + unrounded.weeks() + asked_in.keys()).keys().sorted()
+  weeks = Set.of(expected.weeks() + unrounded.weeks() + unedited.weeks() + asked_in.keys())
+    .keys()
+    .sorted()
   if weeks.is_empty() { return "" }
 
   var heading: List<Text> = ["Week of"]
   heading += Category.all.map(category => "{category.title}")
-  heading += ["Total", "Before rounding", "Questions"]
+  heading += ["Total", "Before rounding", "Before edits", "Questions"]
 
   var rows: List<List<Text>> = [heading]
   for week in weeks {
     var minutes = Category.all.map(category => expected.minutes_in(week, category))
-    minutes += [expected.total(week), unrounded.total(week)]
+    minutes += [expected.total(week), unrounded.total(week), unedited.total(week)]
     hours = minutes.map(count => "{Length { minutes: count }}")
     rows.push(["{week}"] + hours + ["{asked_in.get(week)?.size else 0}"])
   }
@@ -97,4 +105,28 @@ fn shift_row(visit: Visit, rules: Rules) -> List<Text> {
 
 fn list_or_dash(items: [Text]) -> Text {
   if items.is_empty() { "-" } else { items.join(", ") }
+}
+
+// Earlier edits stay in every report, newest first, so that one which was missed isn't lost.
+fn edit_sections(revisions: [Revision], sheets: [Timesheet], calendar: Calendar) -> Text {
+  if revisions.is_empty() {
+    return section("Edits", "This is the first run, so there's nothing to compare with.")
+  }
+
+  var sections = List<Text>()
+  for at, revision in reverse revisions {
+    is_latest = at == revisions.size - 1
+    if not is_latest and revision.punches.is_empty() and revision.roster.is_empty() { continue }
+
+    title = if is_latest {
+      "Edits since the last run, on {calendar.show(revision.since)}"
+    } else {
+      "Earlier edits, noticed on {calendar.show(revision.noticed)}"
+    }
+
+    lines = edit_report.describe(revision, sheets[at], sheets[at + 1], calendar)
+    sections.push(section(title, bullets(lines)))
+  }
+
+  sections.join("\n")
 }

@@ -1,0 +1,63 @@
+// Puts edits into words.
+import ./calendar { Calendar }
+import ./edits { PunchEdit, Revision, RosterEdit }
+import ./length { Length }
+import ./pay { Category }
+import ./punches { Punch }
+import ./roster { Slot }
+import ./timesheet { Timesheet }
+
+// Returns a line for each edit, and then one for each week whose hours they changed.
+pub fn describe(
+  revision: Revision,
+  before: Timesheet,
+  after: Timesheet,
+  calendar: Calendar,
+) -> List<Text> {
+  revision.punches.map(change => about_punch(change, calendar))
+    + revision.roster.map(change => about_roster(change, calendar))
+    + about_hours(before, after)
+}
+
+fn about_punch(change: PunchEdit, calendar: Calendar) -> Text {
+  match change {
+    :changed(was, now) =>
+      "The {named(was, calendar)} was changed to a {named(now, calendar)}. Is that right?"
+    :removed(was) => "The {named(was, calendar)} was removed. Why?"
+    :backdated(now) => "A {named(now, calendar)} was added afterward. Is it right?"
+  }
+}
+
+// An edit of a few seconds can decide how a punch is rounded, so those are shown too.
+fn named(punch: Punch, calendar: Calendar) -> Text {
+  seconds = punch.at.seconds().floor_mod(60)
+  extra = if seconds == 0 { "" } else { " and {seconds} s" }
+  "{punch.kind.title} at {punch.store} on {calendar.show(punch.at)}{extra}"
+}
+
+fn about_roster(change: RosterEdit, calendar: Calendar) -> Text {
+  was = "Your rostered shift at {place_and_time(change.was.slot, calendar)}"
+  now = change.now else return "{was} was removed. Did you know?"
+  if now.slot == change.was.slot {
+    return "{was} is no longer yours{now.standing.note}. Did you know?"
+  }
+
+  "{was} was moved to {place_and_time(now.slot, calendar)}{now.standing.note}. Did you know?"
+}
+
+fn place_and_time(slot: Slot, calendar: Calendar) -> Text {
+  "{slot.store} for {calendar.show_range(slot.start, slot.end)}"
+}
+
+fn about_hours(before: Timesheet, after: Timesheet) -> List<Text> {
+  Set.of(before.weeks() + after.weeks()).keys().sorted().filter_map(week => {
+    differences = Category.all.filter_map(category => {
+      was = Length { minutes: before.minutes_in(week, category) }
+      now = Length { minutes: after.minutes_in(week, category) }
+      if was == now { none } else { "{category.title.lower_ascii()} from {was} to {now}" }
+    })
+
+    if differences.is_empty() { return none }
+    "In the week of {week}, these edits took {differences.join(" and ")}."
+  })
+}
