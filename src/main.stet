@@ -1,4 +1,4 @@
-// holiday-hours RULES FOLDER
+// holiday-hours RULES FOLDER [--offline]
 //
 // CLOCK_URL, CLOCK_USER and CLOCK_PASSWORD say where the time clock is, and how to sign in.
 // ROSTER_URL, ROSTER_USER and ROSTER_PASSWORD do the same for the roster.
@@ -30,6 +30,7 @@ spec fn extends(updated: History, earlier: History) -> Bool {
 data Options {
   rules: cli.File,   // a JSON file with your overtime and rounding rules
   folder: cli.File,  // where to keep every punch that has been seen
+  offline: Bool,     // report on what the last run saved, without signing in
 }
 
 Options is cli.Cli { rules as "RULES", folder as "FOLDER" }
@@ -50,8 +51,10 @@ fn lock(folder: Path) -> io.Lock {
 
 // A file that can't be read is a failure, since starting afresh would overwrite it.
 fn load(folder: Path) -> History? {
-  saved = io.read("{folder}/history.json") catch io.Error { reason: :missing, .. } { return none }
-  json.decode_saved<History>(saved)
+  json.decode_saved<History>(io.read("{folder}/history.json")) catch e {
+    if e is io.Error(cause) and cause.reason is :missing { return none }
+    fail Failure { problem: :no_history, message: "can't read the history: {e}" }
+  }
 }
 
 fn save(folder: Path, updated: History) {
@@ -89,9 +92,7 @@ fn update(folder: Path) -> History {
     fail Failure { problem: :no_history, message: "can't use the history's folder: {e}" }
   }
 
-  saved = load(folder) catch e {
-    fail Failure { problem: :no_history, message: "can't read the history: {e}" }
-  }
+  saved = load(folder)
 
   now = Clock.now()
   (worker, records) = fetch()
@@ -108,12 +109,20 @@ fn update(folder: Path) -> History {
   updated
 }
 
+// A seasonal worker's accounts may be closed before the last pay is settled.
+fn recall(folder: Path) -> History {
+  if load(folder) is some(saved) and not saved.runs.is_empty() { return saved }
+  fail Failure { problem: :no_history, message: "no run has been saved in that folder" }
+}
+
 fn run(options: Options) {
   given = rules.parse(io.read(options.rules.path())) catch e {
     fail Failure { problem: :bad_setup, message: "can't read the rules: {e}" }
   }
 
-  io.write_stdout(report.render(update(options.folder.path()), given)) catch io.Error(e) {
+  folder = options.folder.path()
+  seen = if options.offline { recall(folder) } else { update(folder) }
+  io.write_stdout(report.render(seen, given)) catch e {
     fail Failure { problem: :output_lost, message: "the report is incomplete: {e}" }
   }
 }

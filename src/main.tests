@@ -4,8 +4,8 @@ import codec
 import json
 import tasks
 import server/scenarios {
-  Behavior, CommandResult, FakeResponse, PeerRequest, Peers, peer_address, read_file, run_command,
-  wait, write_file, set_peer, set_peer_behavior,
+  Behavior, CommandResult, FakeResponse, PeerRequest, Peers, checkpoint, peer_address, read_file,
+  run_command, wait, write_file, set_peer, set_peer_behavior,
 }
 import ./helpers { punches_of, roster_of }
 import ./punches { Punch }
@@ -418,5 +418,25 @@ test "a change to the roster is only an edit if the shift is past" {
       "- Your rostered shift at A for Tue 2026-12-15 09:00 to 17:00 is no longer yours "
         + "(given away in a swap). Did you know?",
     ]
+  })
+}
+
+// ## Without the services
+
+test "the last report can be printed again, with no calls and no change to the history" {
+  with_services(() => {
+    expect run_command("rules kept --offline") == failed(4, "no run has been saved in that folder")
+
+    Peers.set_punches(monday)
+    expect check_hours().exit_code == 0
+    Peers.set_punches(shorter_monday)
+    online = check_hours()
+    saved = read_file("kept/history.json")
+
+    wait(48h)
+    since = checkpoint()
+    expect run_command("rules kept --offline") == online
+    expect online.stdout.starts_with("Records as of Mon 2027-03-01 09:00\n")
+    expect since.outgoing_calls("GET").is_empty() and read_file("kept/history.json") == saved
   })
 }

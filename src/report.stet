@@ -29,6 +29,7 @@ pub fn render(history: History, rules: Rules) -> Text {
   revisions = edits.revisions(history)
   sheets = edits.timesheets(revisions, latest.punches, now, rules)
   [
+    "Records as of {rules.calendar.show(now)}\n",
     section("Expected hours", weeks_table(worked, sheets[0], asked, rules)),
     section("Shifts", shifts_table(matched, rules)),
     section("Questions", bullets(asked.map(question => question.text))),
