@@ -23,7 +23,8 @@ pub fn ask(
     may_go_on = at == matched.size - 1 and now - visit.shift.first().at <= rules.longest_shift
     for gap in visit.shift.gaps() {
       if may_go_on and gap.before is none { continue }
-      questions.push(about_gap(gap, visit, rules.calendar))
+      is_too_long = gap.before is none and is_cut_off(visit, matched[at + 1..])
+      questions.push(about_gap(gap, visit, is_too_long, rules.calendar))
     }
 
     if about_unrostered(visit, rules.calendar) is some(question) { questions.push(question) }
@@ -44,13 +45,23 @@ pub fn ask(
   questions.sorted_by(question => question.at)
 }
 
-fn about_gap(gap: Gap, visit: Visit, calendar: Calendar) -> Question {
+// Whether the store's next punch would have been part of this shift, but for its length.
+fn is_cut_off(visit: Visit, later: [Visit]) -> Bool {
+  next = later.first_where(each => each.shift.store() == visit.shift.store()) else return false
+  next.shift.first().kind is not :clock_in
+}
+
+fn about_gap(gap: Gap, visit: Visit, is_too_long: Bool, calendar: Calendar) -> Question {
   var bounds = List<Text>()
   if gap.after is some(punch) { bounds.push("after the {named(punch, calendar)}") }
   if gap.before is some(punch) { bounds.push("before the {named(punch, calendar)}") }
 
   var text = "{visit.shift.store()} has no {gap.missing} {bounds.join(" and ")}."
   text += " That time isn't counted. When was it?"
+  if is_too_long {
+    text += " The next punch there is beyond the longest_shift in your rules."
+  }
+
   for each in visit.rostered {
     range = calendar.show_range(each.slot.start, each.slot.end)
     text += " The roster only planned {range}{each.standing.note}."

@@ -74,3 +74,8 @@ test "a punch in the future is asked about" {
       + "Who entered it?",
   ]
 }
+
+test "a shift that's too long to pair says which rule to change" {
+  expect asked("A in 14 06:00, A out 14 23:00", "")[0].ends_with("the longest_shift in your rules.")
+  expect asked("A in 14 06:00, A in 14 23:00", "")[0].ends_with("When was it?")
+}
