@@ -39,3 +39,16 @@ test "times are shown as the local clocks show them" {
   expect new_york.show_range(moment("2026-11-01 02:00"), moment("2026-11-01 06:30"))
     == "Sat 2026-10-31 22:00 to Sun 2026-11-01 01:30 EST"
 }
+
+type AnyDay = Int where 0 <= it < 3_651_000
+type ZoneName = Int where 0 <= it < 4
+
+test "any time that a service may report has a workday" (day: AnyDay, name: ZoneName) {
+  zone_name = ["Pacific/Kiritimati", "Pacific/Apia", "America/Adak", "Australia/Lord_Howe"][name]
+  odd = calendar_in(zone_name, :sunday, "23:30")
+  for at in [minute("0001-01-01 00:00") + day * 1440, minute("9998-12-31 23:59") - day * 1440] {
+    workday = odd.workday(at)
+    expect at < workday.end <= at + 48 * 60
+    expect 0 <= time.days_between(workday.week, workday.date) < 7 and workday.week.weekday() == 7
+  }
+}

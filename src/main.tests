@@ -7,8 +7,9 @@ import server/scenarios {
   Behavior, CommandResult, FakeResponse, PeerRequest, Peers, checkpoint, peer_address, read_file,
   run_command, wait, write_file, set_peer, set_peer_behavior,
 }
-import ./helpers { punches_of, roster_of }
-import ./punches { Punch }
+import ./helpers { moment, punches_of, roster_of }
+import ./punches { Kind, Punch }
+import ./roster { Standing }
 
 with scenarios
 
@@ -36,6 +37,8 @@ Services is Peers {
 }
 
 fn Services.set_punches(edit self, text: Str) { @punches = punches_of(text) }
+
+fn Services.replace_punches(edit self, take punches: List<Punch>) { @punches = punches }
 
 // Publishes shifts and swaps that leave the roster as the text describes it.
 fn Services.set_roster(edit self, text: Str) {
@@ -440,3 +443,64 @@ test "the last report can be printed again, with no calls and no change to the h
     expect since.outgoing_calls("GET").is_empty() and read_file("kept/history.json") == saved
   })
 }
+
+// ## A model of the whole calculation
+
+// Each punch follows the one before by up to 75 minutes, from 18:00 on a Sunday. So they run into a
+// new week, and none is beyond the longest shift.
+type Store = mall | quay
+type Pause = Int where 1 <= it <= 75
+type Taps = List<(Store, Kind, Pause)> where it.size <= 12
+
+fn is_paid_in_model(taps: [(Kind, Int)], minute: Int) -> Bool {
+  for at in 1..taps.size {
+    (opening, start) = taps[at - 1]
+    (closing, end) = taps[at]
+    is_work = opening is :clock_in | :break_end and closing is :break_start | :clock_out
+    is_short_break = opening is :break_start and closing is :break_end and end - start <= 20
+    is_inside = (start + 2) / 5 * 5 <= minute < (end + 2) / 5 * 5
+    if is_inside and (is_work or is_short_break) { return true }
+  }
+
+  false
+}
+
+test "the hours agree with a model, whatever the roster says" (taps: Taps, standing: Standing?) {
+  var punched = List<Punch>(), by_store = Map<Text, List<(Kind, Int)>>(), elapsed = 0
+  for (store, kind, pause) in taps {
+    elapsed += pause
+    at = moment("20 18:00") + 1m * elapsed
+    punched.push(Punch { id: "p{elapsed}", store: store.name, kind, at })
+    by_store.get_or_insert(store.name, []).push((kind, elapsed))
+  }
+
+  var expected = List<Text>()
+  for (week, start, end) in [("2026-12-14", 0, 360), ("2026-12-21", 360, 960)] {
+    var paid = 0
+    for minute in start..end {
+      if by_store.any((_, own) => is_paid_in_model(own, minute)) { paid += 1 }
+    }
+
+    columns = [min(paid, 30), min(paid, 60) - min(paid, 30), paid - min(paid, 60), paid]
+    hours = columns.map(count => "{count / 60}:{(count % 60).zero_pad(2)}")
+    if paid > 0 { expected.push("{week} {hours.join(" ")}") }
+  }
+
+  with_services(() => {
+    write_file("rules", model_rules)
+    Peers.replace_punches(punched.reversed())
+    if standing is some(chosen) { Peers.set_roster("mall 20 18:00 21 06:00 {chosen.name}") }
+
+    rows = weeks(check_hours()).map(row => row.words().list().first_items(5).join(" "))
+    expect rows.filter(row => not row.ends_with(" 0:00")) == expected
+  })
+}
+
+const model_rules: Str = """
+  \{
+    "time_zone": "UTC",
+    "overtime": \{"daily_after": "0:30", "double_time_after": "1:00"},
+    "rounding": \{"minutes": 5, "breaks": "nearest"},
+    "paid_breaks_up_to": "0:20"
+  }
+  """
