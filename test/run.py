@@ -1,0 +1,57 @@
+#!/usr/bin/env python3
+# Runs the built program, $PROGRAM, against the demo's services over a real socket.
+import datetime
+import json
+import os
+import pathlib
+import subprocess
+import sys
+
+demo = pathlib.Path(__file__).resolve().parent.parent / "demo"
+sys.dont_write_bytecode = True
+sys.path.insert(0, str(demo))
+import services
+
+services.start("records.json", int(os.environ["PORT"]))
+for service in ["CLOCK", "ROSTER"]:
+    os.environ[f"{service}_URL"] = f"http://127.0.0.1:{os.environ['PORT']}"
+    os.environ[f"{service}_USER"] = "ann"
+    os.environ[f"{service}_PASSWORD"] = "demo"
+
+
+def report(records, folder):
+    """Returns the report's lines, with each run of spaces shortened to one."""
+    pathlib.Path("records.json").write_text(json.dumps(records))
+    command = [os.environ["PROGRAM"], demo / "rules.json", folder]
+    output = subprocess.run(command, check=True, stdout=subprocess.PIPE, text=True).stdout
+    return [" ".join(line.split()) for line in output.splitlines()]
+
+
+# The README's example.
+records = json.loads((demo / "records.json").read_text())
+lines = report(records, "kept")
+assert "2026-12-14 16:00 2:30 0:00 18:30 18:42 18:30 1" in lines, lines
+assert "2026-12-21 2:00 0:00 0:00 2:00 2:00 2:00 0" in lines, lines
+
+records["punches"][3]["at"] = "2026-12-14T17:00:00-05:00"
+lines = report(records, "kept")
+assert "2026-12-14 15:30 2:00 0:00 17:30 17:37 18:30 1" in lines, lines
+assert "2026-12-14T23:05:00" in pathlib.Path("kept/history.json").read_text()
+assert os.stat("kept/history.json").st_mode & 0o077 == 0
+
+# Far more than a season: twenty years of daily shifts, from a Monday, with an edit at each run.
+records = {"punches": [], "shifts": [], "swaps": []}
+for day in range(1040 * 7):
+    date = datetime.date(2005, 1, 3) + datetime.timedelta(days=day)
+    common = {"worker": "ann", "store": f"Store {day % 5}"}
+    times = [f"{date}T{time}:00Z" for time in ["14:00", "18:00", "18:30", "22:30"]]
+    records["shifts"].append({**common, "id": f"s{day}", "start": times[0], "end": times[3]})
+    for kind, at in zip(["clock_in", "break_start", "break_end", "clock_out"], times):
+        records["punches"].append({**common, "id": f"{kind}-{day}", "kind": kind, "at": at})
+
+for edited_weeks in range(4):
+    lines = report(records, "large")
+    assert sum(line.endswith(" 40:00 15:00 0:00 55:00 55:00 56:00 1") for line in lines) == edited_weeks
+    assert sum(line.endswith(" 40:00 16:00 0:00 56:00 56:00 56:00 0") for line in lines) == 1040 - edited_weeks
+    clock_in = records["punches"][edited_weeks * 28]
+    clock_in["at"] = clock_in["at"].replace("T14", "T15")
