@@ -64,7 +64,7 @@ fn about_gap(gap: Gap, visit: Visit, is_too_long: Bool, calendar: Calendar) -> Q
 
   for each in visit.rostered {
     range = calendar.show_range(each.slot.start, each.slot.end)
-    text += " The roster only planned {range}{each.standing.note}."
+    text += " For reference, the roster had {range}{each.standing.note}."
   }
 
   Question { at: gap.after?.at else visit.shift.first().at, text }

@@ -18,7 +18,7 @@ test "there's nothing to ask about a shift that was worked as planned" {
 test "a missing punch is asked about, with the roster as no more than a hint" {
   expect asked("A in 14 08:55", monday) == [
     "A has no clock-out after the clock-in on Mon 2026-12-14 08:55. That time isn't counted. "
-      + "When was it? The roster only planned Mon 2026-12-14 09:00 to 17:00.",
+      + "When was it? For reference, the roster had Mon 2026-12-14 09:00 to 17:00.",
   ]
   expect asked("A out 14 17:00", "") == [
     "A has no clock-in before the clock-out on Mon 2026-12-14 17:00. That time isn't counted. "

@@ -10,7 +10,7 @@ pub fn sign_in() -> Session {
   url = settings.url("ROSTER_URL") else fail settings.invalid("ROSTER_URL", "it isn't set")
   user = settings.text("ROSTER_USER") else fail settings.invalid("ROSTER_USER", "it isn't set")
   auth = web.basic_from_env(user, "ROSTER_PASSWORD", url) catch e {
-    fail settings.invalid("ROSTER_PASSWORD", "{e}")
+    fail settings.invalid("ROSTER_PASSWORD", e.reason)
   }
 
   service.sign_in(url, auth)

@@ -10,7 +10,7 @@ pub fn sign_in() -> Session {
   url = settings.url("CLOCK_URL") else fail settings.invalid("CLOCK_URL", "it isn't set")
   user = settings.text("CLOCK_USER") else fail settings.invalid("CLOCK_USER", "it isn't set")
   auth = web.basic_from_env(user, "CLOCK_PASSWORD", url) catch e {
-    fail settings.invalid("CLOCK_PASSWORD", "{e}")
+    fail settings.invalid("CLOCK_PASSWORD", e.reason)
   }
 
   service.sign_in(url, auth)
