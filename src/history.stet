@@ -39,11 +39,7 @@ pub fn History.latest(self) -> Records {
   claim every id: Text { result.punches.get(id) == last_seen(@runs, id) }
 
   var records = Records {}
-  for done, run in @runs {
-    invariant every id: Text { records.punches.get(id) == last_seen(@runs[..done], id) }
-
-    records.apply(run)
-  }
+  for run in @runs { records.apply(run) }
 
   records
 }

@@ -34,11 +34,6 @@ pub fn classify(worked: [Span], overtime: Overtime, calendar: Calendar) -> List<
   var slices = List<Slice>(), counter = Counter {}
   var counted_until = Int.min_value()
   for done, span in in_order {
-    invariant every minute: Minute {
-      times_counted(slices, minute)
-        == if minute < counted_until and is_worked(worked, minute) { 1 } else { 0 }
-    }
-
     invariant every earlier in in_order[..done] { earlier.end <= max(earlier.start, counted_until) }
 
     var start = max(span.start, counted_until)
@@ -47,10 +42,6 @@ pub fn classify(worked: [Span], overtime: Overtime, calendar: Calendar) -> List<
       invariant every minute: Minute {
         times_counted(slices, minute)
           == if minute < counted_until and is_worked(worked, minute) { 1 } else { 0 }
-      }
-
-      invariant every earlier in in_order[..done] {
-        earlier.end <= max(earlier.start, counted_until)
       }
 
       slice = counter.first_slice(Span { start, end: span.end }, overtime, calendar)

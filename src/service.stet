@@ -40,8 +40,6 @@ pub fn Session.fetch_all<T: Record + Json + Owned + Equal + Copy>(self, list: St
 
     known = records.size
     for record in page.items {
-      invariant every _, kept in records { kept.belongs_to(@worker) }
-
       if not record.belongs_to(@worker) { fail error.other("it sent another worker's records") }
       if records.get_or_insert(record.key(), record) != record {
         fail error.other("it sent two versions of one record, so try again")
