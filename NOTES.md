@@ -14,3 +14,21 @@
 4. I'm told about every punch that was changed, removed or backdated since my last run.
 5. Overtime and rounding follow my rules, and rounding never moves a punch by a whole step.
 6. Only my own records are asked for, shown or saved, and each password only goes to its own service.
+
+## Other rules that a user would notice
+- Seconds are dropped from a punch before it's rounded, and a time that's halfway between two steps goes to the later one.
+- Overtime is worked out from rounded time, over all stores together. Paid breaks count toward it, and travel between stores doesn't.
+- A break's length is taken before rounding. One that's over the paid limit is wholly unpaid.
+- In a shift with a missing punch, the stretches that have both of their punches still count.
+- After two clock-ins in a row, time counts from the second. After two clock-outs, it counts up to the first.
+- The latest shift isn't asked about for lacking a clock-out until it's older than `longest_shift`.
+- A punch that's dated in the future is asked about, and isn't counted until a run after that time.
+- Time that's clocked counts whether or not it was rostered. A shift that isn't on the roster is asked about, and extra time on one that is rostered isn't.
+- Only an approved swap moves a shift, and it moves the whole of it. A rostered shift is only asked about once it's over.
+- A new punch is reported as added afterward if its time isn't later than the previous run. So a store's clock that uploads late looks the same as a manager's addition.
+- A change to the roster is reported if the shift was yours, and had begun by the time that the change was noticed.
+- Edits stay in every later report. Their effect is worked out with today's rules.
+- Every run fetches all of the worker's records. If a service drops old punches, they're reported as removed.
+- If either service fails, there's no report and nothing is saved.
+- A folder holds one worker's history, and is refused for another. A damaged history is never overwritten.
+- Times outside the years 1 to 9998 are refused.
