@@ -162,7 +162,10 @@ test "a wrong password is reported" {
 
 test "a mistake in the setup has its own exit code" {
   with_services(() => {
-    expect check_hours(each("CLOCK_URL=", "CLOCK_USER=", "CLOCK_PASSWORD=")).exit_code == 2
+    unset = "{each("CLOCK", "ROSTER")}_{each("URL", "USER", "PASSWORD")}"
+    result = check_hours("{unset}=")
+    expect result.exit_code == 2 and result.stderr.contains(unset)
+    expect run_command("rules").exit_code == 2
     expect run_command("nowhere kept")
       == failed(2, `can't read the rules: "nowhere": no such file or folder`)
   })
