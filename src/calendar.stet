@@ -26,11 +26,18 @@ pub data Calendar { zone: zone.Zone, week_starts_on: Weekday, day_starts_at: tim
 pub data Workday { date: time.Date, week: time.Date, end: Minute }
 
 pub fn Calendar.workday(self, minute: Minute) -> Workday {
-  claim minute < result.end
+  claim @start_of(result.date) <= minute < result.end
+  claim result.end == @start_of(plus_days(result.date, 1))
+  claim @is_week_of(result.week, result.date)
 
-  // A workday that doesn't begin at midnight runs into the next date.
-  var date = plus_days(@zone.to_local(moment_of(minute)).date, -1)
+  // A workday that doesn't begin at midnight runs into the next date, and a clock change can carry
+  // it into the one after that.
+  var date = @zone.to_local(moment_of(minute)).date
+  while minute < @start_of(date) { date = plus_days(date, -1) }
+
   loop {
+    invariant @start_of(date) <= minute
+
     next = plus_days(date, 1)
     end = @start_of(next)
     if minute < end { return Workday { date, week: @week_of(date), end } }
@@ -49,7 +56,15 @@ fn Calendar.start_of(self, date: time.Date) -> Minute {
   }
 }
 
+// A pay week begins on the weekday that the rules name, and has seven dates.
+pub spec fn Calendar.is_week_of(self, week: time.Date, date: time.Date) -> Bool {
+  time.weekday_of(week) == Int(@week_starts_on) + 1
+    and 0 <= time.epoch_day(date) - time.epoch_day(week) < 7
+}
+
 fn Calendar.week_of(self, date: time.Date) -> time.Date {
+  claim @is_week_of(result, date)
+
   days_into_week = (date.weekday() - 1 - Int(@week_starts_on)).floor_mod(7)
   plus_days(date, -days_into_week)
 }

@@ -1,3 +1,4 @@
+import tzdata
 import ./helpers { calendar_in, minute, moment }
 
 fn describe(day: Workday) -> Text {
@@ -25,6 +26,35 @@ test "a workday begins just once when the clocks repeat or skip its hour" {
   expect london.workday(minute("2026-10-25 01:15")).date.day == 25  // It's 01:15 again.
   expect london.workday(minute("2027-03-28 01:29")).date.day == 27
   expect london.workday(minute("2027-03-28 01:30")).date.day == 28
+}
+
+test "a workday lasts past a second midnight if the clocks skip its end" {
+  // The clocks go from 23:00 on Saturday to 00:00, at 01:00 in UTC.
+  nuuk = calendar_in("America/Nuuk", :saturday, "23:30")
+  expect describe(nuuk.workday(minute("2027-03-28 {each("00:59", "01:00", "01:29")}")))
+    == "2027-03-26 in 2027-03-20, until 28 01:30"
+  expect describe(nuuk.workday(minute("2027-03-28 01:30")))
+    == "2027-03-27 in 2027-03-27, until 29 00:30"
+}
+
+// In 2011, Samoa skipped a whole date.
+test "workdays follow one another without overlap, around the clock changes of every zone" {
+  year = each(2011, 2027)
+  day_starts_at = each("00:00", "02:30", "23:30")
+  for zone_name in tzdata.names() {
+    local = calendar_in(zone_name, :monday, day_starts_at)
+    var after = moment("{year}-01-01 00:00")
+    while local.zone.next_change(after) is some(change) and time.date(change).year == year {
+      var day = local.workday(minute_of(change) - 120)
+      for at in minute_of(change) - 90..=minute_of(change) + 120 by 30 {
+        next = local.workday(at)
+        expect if at < day.end { next == day } else { next.date > day.date }
+        day = next
+      }
+
+      after = change
+    }
+  }
 }
 
 test "seconds are dropped" {
