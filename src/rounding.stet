@@ -22,6 +22,7 @@ pub Rounding is Json
 // a part of an hour away from UTC.
 pub fn Rounding.apply(self, punch: Punch, local: zone.Zone) -> Minute {
   claim (result - minute_of(punch.at)).abs() < @minutes
+  claim result == @paid_minute(punch, local)
 
   direction = match punch.kind {
     :clock_in => @clock_in
@@ -33,7 +34,27 @@ pub fn Rounding.apply(self, punch: Punch, local: zone.Zone) -> Minute {
   round(minute_of(punch.at) + offset, @minutes, direction) - offset
 }
 
+// Where the rules put a punch, going by how far it is past a step on the local clock.
+pub spec fn Rounding.paid_minute(self, punch: Punch, local: zone.Zone) -> Int {
+  punched = minute_of(punch.at)
+  past_step = (punched + local.offset_at(punch.at).seconds / 60).floor_mod(@minutes)
+  direction = match punch.kind {
+    :clock_in => @clock_in
+    :clock_out => @clock_out
+    :break_start | :break_end => @breaks
+  }
+
+  punched + moved_by(past_step, @minutes, direction)
+}
+
+spec fn moved_by(past_step: Int, step: Int, direction: Direction) -> Int {
+  if past_step == 0 or direction is :exact { return 0 }
+  goes_later = direction is :up or (direction is :nearest and 2 * past_step >= step)
+  if goes_later { step - past_step } else { -past_step }
+}
+
 fn round(minute: Int, step: Step, direction: Direction) -> Int {
+  claim result == minute + moved_by(minute.floor_mod(step), step, direction)
   claim direction is :exact or result.floor_mod(step) == 0
   claim match direction {
     :nearest => -step < 2 * (result - minute) <= step  // Halfway goes to the later time.

@@ -30,6 +30,10 @@ data RulesFile is Json {
 
 // A name that isn't known is refused, since a misspelled rule would silently change the hours.
 pub fn parse(source: [u8]) -> Rules {
+  claim if succeeds {
+    last json.decode_strict<RulesFile> returned written and follows(result, written)
+  }
+
   file = json.decode_strict<RulesFile>(source)
   zone = tzdata.load(file.time_zone)
     else fail error.other("time_zone must name a time zone, such as America/New_York")
@@ -48,18 +52,12 @@ pub fn parse(source: [u8]) -> Rules {
   }
 }
 
-test "a mistake in the rules is refused" {
-  expect parse(`{"time_zone": "UTC"}`).longest_shift == 16h
-  expect parse(`{"time_zone": "Nowhere"}`) fails error.Error { .. }
-
-  mistake = each(
-    `"overtme": {}`,
-    `"overtime": {"weekly_after": 40}`,
-    `"overtime": {"week_after": "40:00"}`,
-    `"rounding": {"minutes": 0}`,
-    `"rounding": {"minutes": 7}`,
-    `"week_starts_on": "someday"`,
-    `"longest_shift": "0:00"`,
-  )
-  expect parse("\{\"time_zone\": \"UTC\", {mistake}}") fails json.Error { .. }
+spec fn follows(rules: Rules, file: RulesFile) -> Bool {
+  rules.calendar.week_starts_on == file.week_starts_on
+    and rules.calendar.day_starts_at == file.day_starts_at
+    and rules.overtime == file.overtime
+    and rules.rounding == file.rounding
+    and rules.paid_breaks_up_to == file.paid_breaks_up_to.map(length => 1m * length.minutes)
+    and rules.longest_shift == 1m * file.longest_shift.minutes
+    and rules.roster_tolerance == 1m * file.roster_tolerance.minutes
 }

@@ -56,3 +56,10 @@ test "a shift with no clock-out only has the hours up to its break" {
   expect hours("A in 14 09:00") == ""
   expect hours("A in 14 09:00, A break 14 12:00, A back 14 12:30") == "3:00 0:00 0:00"
 }
+
+test "a night is split where the rules begin a day and a week" {
+  night = "A in 19 20:00, A out 20 06:00"
+  members = `"day_starts_at": "04:00", "overtime": {"daily_after": "7:00"}`
+  expect hours(night, members) == "9:00 1:00 0:00"
+  expect hours(night, members + `, "week_starts_on": "sunday"`) == "7:00 1:00 0:00, 2:00 0:00 0:00"
+}
