@@ -27,7 +27,7 @@ pub data Workday { date: time.Date, week: time.Date, end: Minute }
 
 pub fn Calendar.workday(self, minute: Minute) -> Workday {
   claim @start_of(result.date) <= minute < result.end
-  claim result.end == @start_of(plus_days(result.date, 1))
+  claim result.end == @end_of(result.date)
   claim @is_week_of(result.week, result.date)
 
   // A workday that doesn't begin at midnight runs into the next date, and a clock change can carry
@@ -50,10 +50,14 @@ pub fn Calendar.week_at(self, moment: Moment) -> time.Date { @workday(minute_of(
 
 // On the day of a clock change, the workday begins the first time that the clocks show its hour, or
 // when they would have shown it if they skip it.
-fn Calendar.start_of(self, date: time.Date) -> Minute {
+pub fn Calendar.start_of(self, date: time.Date) -> Minute {
   match @zone.to_moment(zone.LocalTime { date, time: @day_starts_at }) {
     :unique(moment) | :ambiguous(moment, _) | :skipped(_, moment) => minute_of(moment)
   }
+}
+
+pub spec fn Calendar.end_of(self, date: time.Date) -> Minute {
+  @start_of(time.date_of_epoch_day(time.epoch_day(date) + 1))
 }
 
 // A pay week begins on the weekday that the rules name, and has seven dates.

@@ -1,4 +1,6 @@
 // Puts each worked minute in one pay category.
+part proofs/pay
+
 import json { Json }
 import time
 import ./calendar { Calendar, Minute, Span, Workday }
@@ -20,8 +22,8 @@ pub data Overtime {
 
 pub Overtime is Json
 
-// A run of worked minutes that are all in one category and one pay week.
-pub data Slice { span: Span, week: time.Date, category: Category }
+// A run of worked minutes that are all in one category and one workday.
+pub data Slice { span: Span, date: time.Date, week: time.Date, category: Category }
 
 // Divides the time that was worked into slices. The spans may overlap, and come in any order.
 pub fn classify(worked: [Span], overtime: Overtime, calendar: Calendar) -> List<Slice> {
@@ -29,6 +31,8 @@ pub fn classify(worked: [Span], overtime: Overtime, calendar: Calendar) -> List<
   claim every minute: Minute {
     times_counted(result, minute) == if is_worked(worked, minute) { 1 } else { 0 }
   }
+
+  claim follows_rules(result, overtime, calendar)
 
   in_order = worked.sorted_by(span => span.start)
   var slices = List<Slice>(), counter = Counter {}
@@ -44,7 +48,13 @@ pub fn classify(worked: [Span], overtime: Overtime, calendar: Calendar) -> List<
           == if minute < counted_until and is_worked(worked, minute) { 1 } else { 0 }
       }
 
+      invariant follows_rules(slices, overtime, calendar)
+      invariant counter.has_counted(slices, calendar)
+      invariant every earlier in slices { earlier.span.end <= counted_until }
+
+      spec counter_before = counter
       slice = counter.first_slice(Span { start, end: span.end }, overtime, calendar)
+      proof counting_goes_on(slices, slice, counter_before, counter, overtime, calendar)
       slices.push(slice)
       start = slice.span.end
       counted_until = start
@@ -62,6 +72,45 @@ spec fn times_counted(slices: [Slice], minute: Minute) -> Int {
   slices.count(slice => slice.span.start <= minute < slice.span.end)
 }
 
+// The slices are in order of time, and each has the workday, week and category of all its minutes.
+pub spec fn follows_rules(slices: [Slice], overtime: Overtime, calendar: Calendar) -> Bool {
+  every at, slice in slices {
+    earlier = slices[..at]
+    is_in_its_workday(slice, calendar)
+      and has_its_category(
+        slice,
+        overtime,
+        time_on(slice.date, earlier),
+        regular_in(slice.week, earlier),
+      )
+      and every other in earlier { other.span.end <= slice.span.start }
+  }
+}
+
+spec fn is_in_its_workday(slice: Slice, calendar: Calendar) -> Bool {
+  calendar.start_of(slice.date) <= slice.span.start < slice.span.end <= calendar.end_of(slice.date)
+    and calendar.is_week_of(slice.week, slice.date)
+}
+
+// `today` and `regular` are the totals as the slice begins.
+spec fn has_its_category(slice: Slice, overtime: Overtime, today: Int, regular: Int) -> Bool {
+  every later in 0..slice.span.end - slice.span.start {
+    more_regular = if slice.category is :regular { later } else { 0 }
+    slice.category == category_after(overtime, today + later, regular + more_regular)
+  }
+}
+
+spec fn time_on(date: time.Date, slices: [Slice]) -> Int {
+  slices.sum(slice => if slice.date == date { slice.span.end - slice.span.start } else { 0 })
+}
+
+spec fn regular_in(week: time.Date, slices: [Slice]) -> Int {
+  slices.sum(slice => {
+    is_counted = slice.week == week and slice.category is :regular
+    if is_counted { slice.span.end - slice.span.start } else { 0 }
+  })
+}
+
 // How much has been worked so far, in all stores together.
 type Counter { day: Workday? = none, today: Int = 0, regular_this_week: Int = 0 }
 
@@ -69,8 +118,15 @@ type Counter { day: Workday? = none, today: Int = 0, regular_this_week: Int = 0 
 fn Counter.first_slice(edit self, span: Span, overtime: Overtime, calendar: Calendar) -> Slice {
   require span.start < span.end
   claim result.span.start == span.start < result.span.end <= span.end
+  claim is_in_its_workday(result, calendar)
+  claim is_counting_step(old self, self, result, overtime)
 
+  // Only the latest day and week have totals, so going back to an earlier one would lose its own.
   day = calendar.workday(span.start)
+  if @day is some(previous) and time.days_between(previous.date, day.date) < 0 {
+    panic("the time zone puts workdays out of order")
+  }
+
   if @day?.date != day.date { @today = 0 }
   if @day?.week != day.week { @regular_this_week = 0 }
   @day = day
@@ -79,7 +135,8 @@ fn Counter.first_slice(edit self, span: Span, overtime: Overtime, calendar: Cale
   (category, minutes) = overtime.next_category(@today, @regular_this_week, available)
   @today += minutes
   if category is :regular { @regular_this_week += minutes }
-  Slice { span: Span { start: span.start, end: span.start + minutes }, week: day.week, category }
+  counted = Span { start: span.start, end: span.start + minutes }
+  Slice { span: counted, date: day.date, week: day.week, category }
 }
 
 // Returns the category of the next minute, and how many of the `available` minutes share it.
