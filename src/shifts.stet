@@ -18,11 +18,7 @@ pub fn rebuild(punches: [Punch], longest: Duration) -> List<Shift> {
     times_used(result, punch) == punches.count(each => each == punch)
   }
 
-  claim every shift in result {
-    every punch in shift.punches {
-      punch.store == shift.punches[0].store and punch.at - shift.punches[0].at <= longest
-    }
-  }
+  claim every shift in result { is_whole_shift(shift, punches, longest) }
 
   sorted = in_order(punches)
   var shifts = List<Shift>()
@@ -31,6 +27,25 @@ pub fn rebuild(punches: [Punch], longest: Duration) -> List<Shift> {
       times_used(shifts, other) == sorted[..done].count(each => each == other)
     }
 
+    invariant (shifts.size == 0) == (done == 0)
+    invariant if done > 0 { shifts[shifts.size - 1].last() == sorted[done - 1] }
+    invariant every shift in shifts { is_one_visit(shift, longest) and skips_none(shift, sorted) }
+    invariant if shifts.last() is some(open) {
+      every earlier in sorted[..done] {
+        is_not_after(earlier, open.first()) or open.punches.has(earlier)
+      }
+    }
+
+    invariant every at in 0..shifts.size - 1 { goes_to_its_end(shifts[at], sorted, longest) }
+
+    prove if done > 0 {
+      every other in sorted {
+        is_not_after(other, sorted[done - 1]) or is_not_after(punch, other)
+      }
+    }
+
+    prove if done > 0 and sorted[done - 1] == punch { sorted.count_of(punch) > 1 }
+
     if edit shifts.last() is some(shift) and shift.goes_on_to(punch, longest) {
       shift.punches.push(punch)
     } else {
@@ -38,11 +53,68 @@ pub fn rebuild(punches: [Punch], longest: Duration) -> List<Shift> {
     }
   }
 
+  prove every punch in punches { sorted.has(punch) }
+  prove every punch in sorted { punches.has(punch) }
+  prove every shift in shifts { goes_to_its_end(shift, sorted, longest) }
+  prove every shift in shifts { is_whole_shift(shift, punches, longest) }
   shifts.sorted_by(shift => shift.first().at)
 }
 
 spec fn times_used(shifts: [Shift], punch: Punch) -> Int {
   shifts.sum(shift => shift.punches.count(each => each == punch))
+}
+
+// Punches are only paired if they belong together, and are never kept apart if they do.
+pub spec fn is_whole_shift(shift: Shift, punches: [Punch], longest: Duration) -> Bool {
+  is_one_visit(shift, longest)
+    and skips_none(shift, punches)
+    and goes_to_its_end(shift, punches, longest)
+}
+
+spec fn is_one_visit(shift: Shift, longest: Duration) -> Bool {
+  every at, punch in shift.punches {
+    punch.store == shift.first().store
+      and punch.at - shift.first().at <= longest
+      and every earlier in shift.punches[..at] {
+        earlier.at <= punch.at and earlier.kind is not :clock_out and punch.kind is not :clock_in
+      }
+  }
+}
+
+spec fn skips_none(shift: Shift, punches: [Punch]) -> Bool {
+  every punch in punches {
+    if punch.store == shift.first().store and shift.first().at < punch.at < shift.last().at {
+      shift.punches.has(punch)
+    }
+  }
+}
+
+// A shift with no clock-out only leaves out a later punch that's too late, or that follows a new
+// clock-in.
+spec fn goes_to_its_end(shift: Shift, punches: [Punch], longest: Duration) -> Bool {
+  final = shift.last()
+  final.kind is :clock_out or every later in punches {
+    if later.store == final.store
+        and final.at < later.at
+        and later.at - shift.first().at <= longest {
+      any other in punches {
+        other.store == final.store
+          and other.kind is :clock_in
+          and final.at <= other.at <= later.at
+          and (other != final or punches.count_of(final) > 1)
+      }
+    }
+  }
+}
+
+spec fn is_not_after(punch: Punch, other: Punch) -> Bool {
+  punch.store < other.store or (punch.store == other.store and punch.at <= other.at)
+}
+
+spec fn is_in_order(punches: [Punch]) -> Bool {
+  every later in 0..punches.size {
+    every earlier in 0..later { is_not_after(punches[earlier], punches[later]) }
+  }
 }
 
 fn Shift.goes_on_to(self, punch: Punch, longest: Duration) -> Bool {
@@ -56,9 +128,12 @@ fn Shift.goes_on_to(self, punch: Punch, longest: Duration) -> Bool {
 // same time, and those are put in an order that makes sense of them.
 fn in_order(punches: [Punch]) -> List<Punch> {
   claim is_permutation(result, punches)
+  claim is_in_order(result)
 
   var sorted = punches.sorted_by(punch => (punch.store[..], punch.at, punch.id[..]))
   for at in 0..sorted.size {
+    invariant is_in_order(sorted)
+
     is_same_store = at > 0 and sorted[at - 1].store == sorted[at].store
     state = if is_same_store { sorted[at - 1].kind.after } else { :off }
     sorted.swap(at, at + find_next(sorted[at..], state))
@@ -69,6 +144,9 @@ fn in_order(punches: [Punch]) -> List<Punch> {
 
 // Chooses among the punches that are tied for first place.
 fn find_next(rest: [Punch], state: State) -> Size {
+  proved require rest.size > 0 and is_in_order(rest)
+  claim result < rest.size and rest[result].store == rest[0].store and rest[result].at == rest[0].at
+
   tied = rest[..rest.partition_point(p => p.store == rest[0].store and p.at == rest[0].at)]
 
   // A break that ends at once has to come before a clock-out, and any other after it.

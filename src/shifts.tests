@@ -77,3 +77,8 @@ test "a day with no missing punch has no gaps, however they're tied" (steps: Ste
   gaps = rebuild(day, 16h).flat_map(shift => shift.gaps())
   expect gaps.size == if state is :off { 0 } else { 1 }
 }
+
+test "a shift that's left open at one store doesn't decide a tie at another" {
+  expect describe("A back 14 09:00, B out 14 09:00, B in 14 09:00")
+    == "A no clock-in and break start no clock-out; B 09:00-09:00"
+}
