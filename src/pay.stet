@@ -64,11 +64,11 @@ pub fn classify(worked: [Span], overtime: Overtime, calendar: Calendar) -> List<
   slices
 }
 
-spec fn is_worked(worked: [Span], minute: Minute) -> Bool {
+pub spec fn is_worked(worked: [Span], minute: Minute) -> Bool {
   any span in worked { span.start <= minute < span.end }
 }
 
-spec fn times_counted(slices: [Slice], minute: Minute) -> Int {
+pub spec fn times_counted(slices: [Slice], minute: Minute) -> Int {
   slices.count(slice => slice.span.start <= minute < slice.span.end)
 }
 

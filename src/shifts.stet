@@ -60,7 +60,7 @@ pub fn rebuild(punches: [Punch], longest: Duration) -> List<Shift> {
   shifts.sorted_by(shift => shift.first().at)
 }
 
-spec fn times_used(shifts: [Shift], punch: Punch) -> Int {
+pub spec fn times_used(shifts: [Shift], punch: Punch) -> Int {
   shifts.sum(shift => shift.punches.count(each => each == punch))
 }
 
