@@ -71,7 +71,7 @@ pub spec fn is_whole_shift(shift: Shift, punches: [Punch], longest: Duration) ->
     and goes_to_its_end(shift, punches, longest)
 }
 
-spec fn is_one_visit(shift: Shift, longest: Duration) -> Bool {
+pub spec fn is_one_visit(shift: Shift, longest: Duration) -> Bool {
   every at, punch in shift.punches {
     punch.store == shift.first().store
       and punch.at - shift.first().at <= longest

@@ -1,4 +1,6 @@
 // Adds up the expected hours, from the punches and the worker's rules alone.
+part proofs/timesheet
+
 import time
 import ./calendar { Minute, Span, minute_of }
 import ./pay { Category, Slice }
