@@ -1,5 +1,5 @@
 // Finds what was changed after the fact, and what that did to the hours.
-import ./history { History, Records }
+import ./history { History, Records, last_seen }
 import ./punches { Punch }
 import ./roster { Rostered }
 import ./rules { Rules }
@@ -20,8 +20,15 @@ pub data Revision {
 
 // Returns a revision for each run but the first, even if it found no edits.
 pub fn revisions(history: History) -> List<Revision> {
+  claim result.size == max(history.runs.size - 1, 0)
+  claim every at, revision in result { is_revision_after(at, revision, history) }
+
   var found = List<Revision>(), known = Records {}
   for at, run in history.runs {
+    invariant found.size == max(at - 1, 0)
+    invariant every id: Text { known.punches.get(id) == last_seen(history.runs[..at], id) }
+    invariant every earlier, revision in found { is_revision_after(earlier, revision, history) }
+
     if history.runs.get(at - 1) is some(previous) {
       found.push(Revision {
         since: previous.at,
@@ -37,20 +44,35 @@ pub fn revisions(history: History) -> List<Revision> {
   found
 }
 
+// The revision has exactly the edits that the run after `previous` recorded, each of them once.
+spec fn is_revision_after(previous: Int, revision: Revision, history: History) -> Bool {
+  runs = history.runs
+  0 <= previous < runs.size - 1
+    and revision.since == runs[previous].at
+    and revision.noticed == runs[previous + 1].at
+    and revision.punches == runs[previous + 1].punches.entry_list().flat_map(entry => {
+      edits_of(last_seen(runs[..previous + 1], entry.key), entry.value, runs[previous].at)
+    })
+}
+
+// What to report of a punch that differs from the last run's, which is one edit or none.
+spec fn edits_of(before: Punch?, after: Punch?, since: Moment) -> List<PunchEdit> {
+  match (before, after) {
+    (some(was), some(now)) => [:changed(was, now)]
+    (some(was), none) => [:removed(was)]
+    (none, some(now)) => if now.at > since { [] } else { [:backdated(now)] }
+    (none, none) => []
+  }
+}
+
 // A new punch is only an edit if its time is early enough that the last run should have seen it.
 fn punch_edits(
   known: Map<Text, Punch>,
   changes: Map<Text, Punch?>,
   since: Moment,
 ) -> List<PunchEdit> {
-  claim every id, version in changes {
-    match (known.get(id), version) {
-      (some(was), some(now)) => result.has(:changed(was, now))
-      (some(was), none) => result.has(:removed(was))
-      (none, some(now)) => now.at > since or result.has(:backdated(now))
-      (none, none) => true
-    }
-  }
+  claim result == changes.entry_list()
+    .flat_map(entry => { edits_of(known.get(entry.key), entry.value, since) })
 
   var edits = List<PunchEdit>()
   for id, version in changes {

@@ -26,6 +26,10 @@ pub fn History.add_run(edit self, at: Instant, fetched: Records) {
   // Each punch is now on record as the clock has it.
   claim every id: Text { last_seen(@runs, id) == fetched.punches.get(id) }
 
+  // The new run has its own time, and only the punches that differ.
+  claim @runs[@runs.size - 1].at == at
+  claim every id, version in @runs[@runs.size - 1].punches { version != last_seen(old @runs, id) }
+
   known = @latest()
   @runs.push(Run {
     at,
@@ -49,7 +53,7 @@ pub fn Records.apply(edit self, run: Run) {
   changes.apply(edit @roster, run.roster)
 }
 
-spec fn last_seen(runs: [Run], id: Text) -> Punch? {
+pub spec fn last_seen(runs: [Run], id: Text) -> Punch? {
   run = runs.last() else return none
   if run.punches.get(id) is some(version) { version } else { last_seen(runs[..runs.size - 1], id) }
 }

@@ -394,6 +394,22 @@ test "a break that's slipped in afterward is an edit, and new work isn't" {
   })
 }
 
+test "a shift that's backdated to between two earlier runs is an edit" {
+  with_services(() => {
+    for _ in 0..2 {
+      expect check_hours().exit_code == 0
+      wait(3h)
+    }
+
+    Peers.set_punches("Mall in 2027-03-01 10:00, Mall out 2027-03-01 11:00")
+    expect section(check_hours(), "Edits since the last run, on Mon 2027-03-01 12:00") == [
+      "- A clock-in at Mall on Mon 2027-03-01 10:00 was added afterward. Is it right?",
+      "- A clock-out at Mall on Mon 2027-03-01 11:00 was added afterward. Is it right?",
+      "- In the week of 2027-03-01, these edits took regular from 0:00 to 1:00.",
+    ]
+  })
+}
+
 test "an edit during a shift shows its effect once the shift is over" {
   with_services(() => {
     for clock_in in ["08:00", "08:30"] {
