@@ -15,7 +15,12 @@ with scenarios
 
 // ## The fake services
 
-shared type Services { punches: List<Punch> = [], shifts: List<Text> = [], swaps: List<Text> = [] }
+shared type Services {
+  punches: List<Punch> = [],
+  shifts: List<Text> = [],
+  swaps: List<Text> = [],
+  later_pages: FakeResponse? = none,  // what's sent in place of any page but a list's first
+}
 
 Services is Peers {
   fn respond(edit self, request: PeerRequest) -> FakeResponse {
@@ -24,6 +29,7 @@ Services is Peers {
 
     // Each password only goes to its own service, and only Ann's records are asked for.
     expect credentials == basic("ann:{request.peer}-secret")
+    if request.query.get("cursor") is not none and @later_pages is some(sent) { return sent }
     match request.route {
       ["GET", "me"] => FakeResponse { body: "\{\"worker\": \"{request.peer}-ann\"}" }
       ["GET", "workers", "clock-ann", "punches"] => {
@@ -39,6 +45,8 @@ Services is Peers {
 fn Services.set_punches(edit self, text: Str) { @punches = punches_of(text) }
 
 fn Services.replace_punches(edit self, take punches: List<Punch>) { @punches = punches }
+
+fn Services.set_later_pages(edit self, take sent: FakeResponse) { @later_pages = sent }
 
 // Publishes shifts and swaps that leave the roster as the text describes it.
 fn Services.set_roster(edit self, text: Str) {
@@ -199,6 +207,46 @@ test "a list that can't be trusted is refused" {
       == failed(3, "can't read the time clock: its pages don't lead to an end")
     expect check_with_page([record.replace("clock_in", "lunch")]).exit_code == 3
     expect check_with_page([record.replace("2026-12-14", "9999-12-31")]).exit_code == 3
+  })
+}
+
+test "a list whose second page is bad isn't taken to have ended" {
+  with_services(() => {
+    Peers.set_punches("{monday}, Mall in 15 09:00, Mall out 15 17:00")
+    expect check_hours().exit_code == 0
+    saved = read_file("kept/history.json")
+
+    Peers.set_later_pages(
+      each(
+        FakeResponse { status: 404 },
+        FakeResponse { status: 503 },
+        FakeResponse { body: `{"error": "try later"}` },
+        FakeResponse { body: `{"items": [], "next": "at 6"}` },
+        FakeResponse { body: "\{\"items\": [{record.replace("clock-ann", "bo")}]}" },
+      )
+    )
+    result = check_hours()
+    expect result.exit_code == 3 and result.stdout.is_empty()
+    expect read_file("kept/history.json") == saved
+  })
+}
+
+test "a password doesn't follow a redirect to the other service" {
+  with_services(() => {
+    Peers.set_punches("{monday}, Mall in 15 09:00, Mall out 15 17:00")
+    elsewhere = "{peer_address("roster")}/workers/clock-ann/punches"
+    Peers.set_later_pages(FakeResponse { status: 307, headers: [("location", elsewhere)] })
+    expect check_hours().exit_code == 3
+  })
+}
+
+test "another worker's rostered shift is refused" {
+  with_services(() => {
+    Peers.set_roster("Mall 14 09:00 14 17:00 own")
+    body = "\{\"items\": [{Peers.shifts[0].replace("roster-ann", "cy")}]}"
+    set_peer_behavior("roster", Behavior { path: "/workers/roster-ann/shifts", body })
+    expect check_hours() == failed(3, "can't read the roster: it sent another worker's records")
+    expect read_file("kept/history.json") is none
   })
 }
 

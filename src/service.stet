@@ -33,21 +33,66 @@ pub fn Session.fetch_all<T: Record + Json + Owned + Equal + Copy>(self, list: St
     every record in result { record.belongs_to(@worker) }
   }
 
+  // It has the records of every page, up to one that says it's the last, and no others.
+  claim if succeeds {
+    every web.Client.get_json<Page<T>>(_, _) returned sent {
+      every record in sent.items { result.has(record) }
+    }
+  }
+
+  claim if succeeds {
+    every record in result {
+      any web.Client.get_json<Page<T>>(_, _) returned sent { sent.items.has(record) }
+    }
+  }
+
+  claim if succeeds {
+    last web.Client.get_json<Page<T>> returned sent and sent.next is none
+  }
+
+  claim if succeeds { web.Client.get_json never failed }
+  claim if succeeds { result.all_distinct(record => record.key()) }
+
   var records = Map<Text, T>()
   var page = @api.get_json<Page<T>>("/workers/{@worker}/{list}")
   loop {
-    invariant every _, kept in records { kept.belongs_to(@worker) }
-
-    known = records.size
-    for record in page.items {
-      if not record.belongs_to(@worker) { fail error.other("it sent another worker's records") }
-      if records.get_or_insert(record.key(), record) != record {
-        fail error.other("it sent two versions of one record, so try again")
-      }
+    invariant every key, kept in records { kept.belongs_to(@worker) and kept.key() == key }
+    invariant last web.Client.get_json<Page<T>> returned sent and identical(sent, page)
+    invariant every web.Client.get_json<Page<T>>(_, _) returned sent {
+      identical(sent, page) or every record in sent.items { records.values().has(record) }
     }
 
+    invariant every kept in records.values() {
+      any web.Client.get_json<Page<T>>(_, _) returned sent { sent.items.has(kept) }
+    }
+
+    known = records.size
+    add_page(edit records, page.items, @worker)
     cursor = page.next else return records.values()
     if records.size == known { fail error.other("its pages don't lead to an end") }
     page = @api.get_json<Page<T>>("/workers/{@worker}/{list}?cursor={cursor}")
+  }
+}
+
+// Pages may overlap, so a record can come twice as long as it's the same.
+fn add_page<T: Record + Owned + Equal + Copy>(edit records: Map<Text, T>, items: [T], worker: Str) {
+  proved require every key, kept in records { kept.belongs_to(worker) and kept.key() == key }
+  claim every key, kept in records { kept.belongs_to(worker) and kept.key() == key }
+  claim if succeeds {
+    every record: T {
+      records.values().has(record) == ((old records).values().has(record) or items.has(record))
+    }
+  }
+
+  for done, record in items {
+    invariant every key, kept in records { kept.belongs_to(worker) and kept.key() == key }
+    invariant every other: T {
+      records.values().has(other) == ((old records).values().has(other) or items[..done].has(other))
+    }
+
+    if not record.belongs_to(worker) { fail error.other("it sent another worker's records") }
+    if records.get_or_insert(record.key(), record) != record {
+      fail error.other("it sent two versions of one record, so try again")
+    }
   }
 }
