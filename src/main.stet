@@ -7,7 +7,8 @@ import error
 import io
 import json
 import settings
-import ./history { History, Records, Worker }
+import web
+import ./history { History, Records, Worker, last_seen }
 import ./report
 import ./roster_service
 import ./rules
@@ -19,10 +20,21 @@ claim before save(_, updated) {
     and (saved is none or (saved is some(earlier) and extends(updated, earlier)))
 }
 
+// What's saved belongs to the worker who signed in, and ends with the punches that were fetched.
+claim before save(_, updated) {
+  last fetch returned (worker, records)
+    and updated.worker == worker
+    and every id: Text { last_seen(updated.runs, id) == records.punches.get(id) }
+}
+
 claim never uses files except [files.read, save, lock]
 
+// Nothing is ever changed on either service.
+claim never uses network except [web.Client.get_json]
+
 spec fn extends(updated: History, earlier: History) -> Bool {
-  updated.runs.size > earlier.runs.size
+  updated.worker == earlier.worker
+    and updated.runs.size > earlier.runs.size
     and identical(updated.runs[..earlier.runs.size], earlier.runs)
 }
 
@@ -51,6 +63,10 @@ fn lock(folder: Path) -> io.Lock {
 
 // A file that can't be read is a failure, since starting afresh would overwrite it.
 fn load(folder: Path) -> History? {
+  claim if succeeds and result is none {
+    any io.read(_, _) failed cause { cause.reason is :missing }
+  }
+
   json.decode_saved<History>(io.read("{folder}/history.json")) catch e {
     if e is io.Error(cause) and cause.reason is :missing { return none }
     fail Failure { problem: :no_history, message: "can't read the history: {e}" }
@@ -72,6 +88,20 @@ fn ask<T: Owned>(name: LogLine, calls: fn() -> T fails settings.Invalid | error.
 }
 
 fn fetch() -> (Worker, Records) {
+  claim if succeeds {
+    last time_clock.sign_in returned session and result.0.clock == session.worker
+  }
+
+  claim if succeeds {
+    last roster_service.sign_in returned session and result.0.roster == session.worker
+  }
+
+  claim if succeeds {
+    last time_clock.fetch_punches returned sent
+      and every punch in sent { result.1.punches.get(punch.id) == punch }
+      and every _, punch in result.1.punches { sent.has(punch) }
+  }
+
   clock = ask("the time clock", () => time_clock.sign_in())
   roster = ask("the roster", () => roster_service.sign_in())
   punches = ask("the time clock", () => time_clock.fetch_punches(clock))

@@ -361,7 +361,10 @@ test "a damaged history is left as it is" {
 
 test "two workers' records are never mixed" {
   with_services(() => {
-    other = `{"worker": {"clock": "bo", "roster": "roster-ann"}, "runs": []}`
+    other = `{"worker": {"clock": "clock-ann", "roster": "roster-ann"}, "runs": []}`.replace(
+      each("clock-ann", "roster-ann"),
+      "bo",
+    )
     write_file("kept/history.json", other)
     expect check_hours() == failed(4, "that folder has another worker's history")
     expect read_file("kept/history.json") == other
