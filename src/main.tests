@@ -359,6 +359,27 @@ test "a damaged history is left as it is" {
   })
 }
 
+test "a history isn't saved again without a part that couldn't be understood" {
+  with_services(() => {
+    Peers.set_punches(monday)
+    expect check_hours().exit_code == 0
+
+    saved = read_file("kept/history.json") else panic("nothing is saved")
+    damaged = saved.replace(each("runs", "punches", "clock_out"), "unknown")
+    write_file("kept/history.json", damaged)
+    expect check_hours().exit_code == 4
+    expect read_file("kept/history.json") == damaged
+  })
+}
+
+test "a punch is saved exactly, so the next run finds no edit" {
+  with_services(() => {
+    odd = record.replace("09:00:00Z", "09:00:00.123456789+05:45").replace(`"1"`, `"\"é\u0000"`)
+    expect check_with_page([odd]).exit_code == 0
+    expect section(check_with_page([odd]), "Edits since") == ["None."]
+  })
+}
+
 test "two workers' records are never mixed" {
   with_services(() => {
     other = `{"worker": {"clock": "clock-ann", "roster": "roster-ann"}, "runs": []}`.replace(
