@@ -1,11 +1,12 @@
 import ./helpers { moment, punches_of, roster_of, rules_with }
 import ./timesheet
 
-fn asked(punched: Str, rostered: Str, now: Str = "31 00:00") -> List<Text> {
+fn asked(punched: Str, rostered: Str, now: Str = "31 00:00", members: Str = "") -> List<Text> {
+  given = rules_with(members)
   punches = punches_of(punched)
   planned = roster_of(rostered)
-  worked = timesheet.shifts_until(moment(now), punches, rules_with())
-  ask(punches, visits.match_up(worked, planned), planned, moment(now), rules_with())
+  worked = timesheet.shifts_until(moment(now), punches, given)
+  ask(punches, visits.match_up(worked, planned), planned, moment(now), given)
     .map(question => question.text)
 }
 
@@ -33,6 +34,9 @@ test "a shift that may still be going on isn't missing its clock-out" {
   expect asked("A in 14 09:00", monday, "15 01:00").is_empty()
   expect asked("A in 14 09:00", monday, "15 01:01").size == 1
   expect asked("A in 14 09:00, B in 14 18:00", monday, "14 19:00").size == 1
+
+  // It can still be missing an earlier punch.
+  expect asked("A in 14 09:00, A back 14 12:30", monday, "14 13:00").size == 1
 }
 
 test "a rostered shift with no punches is asked about once it's over, if it's still yours" {
@@ -52,6 +56,31 @@ test "a shift that's shorter than the roster's is asked about" {
   ]
 }
 
+test "the rules say how much of a rostered shift can go unclocked" {
+  lenient = `"roster_tolerance": "1:00"`
+  expect asked("A in 14 10:00, A out 14 17:00", monday, members: lenient).is_empty()
+  expect asked("A in 14 10:01, A out 14 17:00", monday, members: lenient).size == 1
+}
+
+test "two shifts for one rostered shift are taken together" {
+  morning = "A in 14 09:00, A out 14 12:00"
+  expect asked("{morning}, A in 14 12:15, A out 14 17:00", monday).is_empty()
+  expect asked("{morning}, A in 14 13:00, A out 14 17:00", monday) == [
+    "You were rostered at A for Mon 2026-12-14 09:00 to 17:00, but weren't clocked in for 1:00 of "
+      + "it. Did you work that time?",
+  ]
+
+  // If either lacks a punch, that's the only question.
+  expect asked("{morning}, A in 14 13:00", monday) == [
+    "A has no clock-out after the clock-in on Mon 2026-12-14 13:00. That time isn't counted. "
+      + "When was it? For reference, the roster had Mon 2026-12-14 09:00 to 17:00.",
+  ]
+}
+
+test "extra time on a rostered shift isn't asked about, even if it was given away" {
+  expect asked("A in 14 09:00, A out 14 20:00", "{monday}, A 14 17:00 14 20:00 given").is_empty()
+}
+
 test "a shift that isn't on the roster is asked about" {
   expect asked("A in 14 09:00, A out 14 17:00", "A 14 09:00 14 17:00 given") == [
     "Your shift at A from Mon 2026-12-14 09:00 isn't on your roster (given away in a swap). "
@@ -66,6 +95,47 @@ test "being clocked in at two stores at once is asked about" {
     "You were clocked in at both A and B from Mon 2026-12-14 16:00 to 17:00. "
       + "That time is counted once. Where were you?",
   ]
+}
+
+fn overlaps(punches: [Punch]) -> List<Question> {
+  about_overlaps(visits.match_up(shifts.rebuild(punches, 16h), []), rules_with().calendar)
+}
+
+test "a long shift is asked about for each short one that it overlaps" {
+  punches = punches_of(
+    "A in 14 09:00, A out 14 17:00, B in 14 10:00, B out 14 11:00, C in 14 14:00, C out 14 15:00"
+  )
+  expect overlaps(punches).map(question => question.text) == [
+    "You were clocked in at both A and B from Mon 2026-12-14 10:00 to 11:00. "
+      + "That time is counted once. Where were you?",
+    "You were clocked in at both A and C from Mon 2026-12-14 14:00 to 15:00. "
+      + "That time is counted once. Where were you?",
+  ]
+}
+
+test "work elsewhere during a break, or from the minute of a clock-out, is no overlap" {
+  punched = each(
+    "A in 14 09:00, A break 14 12:00, A back 14 13:00, A out 14 17:00",
+    "A in 14 09:00, A out 14 12:00:59",
+  )
+  expect overlaps(punches_of("{punched}, B in 14 12:00, B out 14 13:00")).is_empty()
+}
+
+// Each shift is at a store of its own, and has a first hour and a number of hours.
+type Hours = Int where 1 <= it <= 8
+type Stays = List<(Hours, Hours)> where it.size <= 5
+
+test "every shift that begins during another is asked about, and no other is" (stays: Stays) {
+  var punches = List<Punch>(), expected = List<Moment>()
+  in_order = stays.sorted()
+  for at, (first, hours) in in_order {
+    start = moment("14 00:00") + 1h * first
+    punches.push(Punch { id: "in {at}", store: "{at}", kind: :clock_in, at: start })
+    punches.push(Punch { id: "out {at}", store: "{at}", kind: :clock_out, at: start + 1h * hours })
+    if in_order[..at].any(earlier => earlier.0 + earlier.1 > first) { expected.push(start) }
+  }
+
+  expect overlaps(punches).map(question => question.at) == expected
 }
 
 test "a punch in the future is asked about" {

@@ -201,6 +201,12 @@ pub spec fn is_work_or_break(start: Punch, end: Punch) -> Bool {
 pub data Gap { after: Punch?, before: Punch?, missing: Text }
 
 pub fn Shift.gaps(self) -> List<Gap> {
+  // There's a gap at each place that lacks a punch, and nowhere else.
+  claim result.map(gap => (gap.after, gap.before))
+    == range_list(0, @punches.size + 1)
+      .map(at => (@punches.get(at - 1), @punches.get(at)))
+      .filter(((after, before)) => lacks_punch(after, before))
+
   var gaps = List<Gap>()
   for at in 0..=@punches.size {
     after = @punches.get(at - 1)
@@ -212,6 +218,12 @@ pub fn Shift.gaps(self) -> List<Gap> {
   }
 
   gaps
+}
+
+// `after` is none at the start of a shift, and `before` is none at its end.
+spec fn lacks_punch(after: Punch?, before: Punch?) -> Bool {
+  if after is some(start) and before is some(end) and is_work_or_break(start, end) { return false }
+  (after?.kind else :clock_out) is not :clock_out or (before?.kind else :clock_in) is not :clock_in
 }
 
 table missing_between(from: State, to: State) -> Str? {
