@@ -30,6 +30,17 @@ test "a missing punch is asked about, with the roster as no more than a hint" {
   )
 }
 
+test "every missing punch has a question, and the questions are in order of time" {
+  punched = "A break 14 09:00, A back 14 09:30, A out 15 17:00"
+  planned = "{monday}, B 14 09:15 14 17:00 own"
+  expect asked(punched, planned).map(text => text.words().list().first_items(5).join(" ")) == [
+    "A has no clock-in before",
+    "You were rostered at B",
+    "A has no clock-out after",
+    "A has no clock-in before",
+  ]
+}
+
 test "a shift that may still be going on isn't missing its clock-out" {
   expect asked("A in 14 09:00", monday, "15 01:00").is_empty()
   expect asked("A in 14 09:00", monday, "15 01:01").size == 1
@@ -47,6 +58,7 @@ test "a rostered shift with no punches is asked about once it's over, if it's st
   expect asked("", "A 14 09:00 14 17:00 {each("own", "taken")}").size == 1
   expect asked("", "A 14 09:00 14 17:00 {each("given", "taking")}").is_empty()
   expect asked("", monday, "14 16:59").is_empty()
+  expect asked("", monday, "14 17:00").size == 1
 }
 
 test "a shift that's shorter than the roster's is asked about" {
@@ -143,9 +155,21 @@ test "a punch in the future is asked about" {
     "A has a clock-out on Mon 2026-12-14 17:00, which is still to come. It isn't counted. "
       + "Who entered it?",
   ]
+  expect asked("A in 14 09:00, A out 14 17:00", monday, "14 17:00").is_empty()
+  expect asked("A out 14 17:00", "", "14 17:00")[0].starts_with("A has no clock-in")
 }
 
 test "a shift that's too long to pair says which rule to change" {
   expect asked("A in 14 06:00, A out 14 23:00", "")[0].ends_with("the longest_shift in your rules.")
   expect asked("A in 14 06:00, A in 14 23:00", "")[0].ends_with("When was it?")
+  expect asked("A in 14 06:00, B out 14 23:00", "")[0].ends_with("When was it?")
+  expect asked("A break 14 06:00, A out 14 23:00", "")[0].ends_with("When was it?")
+}
+
+test "the rules say how long a shift can be" {
+  short = `"longest_shift": "7:59"`
+  expect asked("A in 14 09:00, A out 14 17:00", monday, members: short).size == 2
+  expect asked("A in 14 09:00", monday, "14 17:00", short).size == 1
+  expect asked("A in 14 06:00, A out 14 23:00", monday, members: `"longest_shift": "17:00"`)
+    .is_empty()
 }
