@@ -250,6 +250,16 @@ test "another worker's rostered shift is refused" {
   })
 }
 
+test "one shift can have several swaps" {
+  with_services(() => {
+    Peers.set_roster("Mall 14 09:00 14 17:00 taken")
+    declined = Peers.swaps[0].replace("swap-s1", "swap-0").replace("approved", "declined")
+    body = "\{\"items\": [{declined}, {Peers.swaps[0]}]}"
+    set_peer_behavior("roster", Behavior { path: "/workers/roster-ann/swaps", body })
+    expect section(check_hours(), "Questions")[0].contains("(taken in a swap), but it has no")
+  })
+}
+
 test "a swap between two other people is refused" {
   with_services(() => {
     Peers.set_roster("Mall 14 09:00 14 17:00 taken")

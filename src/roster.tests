@@ -22,6 +22,11 @@ test "only an approved swap moves a shift" {
   expect standings([], [handed("bo", "ann", dropped)]).is_empty()
 }
 
+test "a pending swap is only noted in its own direction" {
+  expect standings([shift()], [handed("bo", "ann", :pending)]) == [:own]
+  expect standings([shift()], [handed("ann", "bo"), handed("ann", "cy", :pending)]) == [:given]
+}
+
 type Worker = ann | bo | cy
 
 test "a chain of swaps ends with its last taker, in either order" (
