@@ -19,6 +19,12 @@ test "days and weeks can begin at other times" {
   expect describe(late.workday(minute("20 04:00"))) == "2026-12-20 in 2026-12-20, until 21 04:00"
 }
 
+test "a week begins on the day that's named" {
+  weekday = each(Weekday.all)
+  week = calendar_in("UTC", weekday).week_at(moment("{each(14..21)} 12:00"))
+  expect zone.format("%A", week.start_of_day()).lower_ascii() == weekday.name
+}
+
 test "a workday begins just once when the clocks repeat or skip its hour" {
   london = calendar_in("Europe/London", :monday, "01:30")
   expect london.workday(minute("2026-10-25 00:29")).date.day == 24
