@@ -159,6 +159,30 @@ test "each shift is shown beside the roster, after swaps" {
   })
 }
 
+test "a week is listed if rounding gave it its only minutes, or took them away" {
+  with_services(() => {
+    Peers.set_roster("Mall 20 23:00 21 00:00 own")
+    Peers.set_punches("Mall in 20 23:00, Mall out 21 00:02")
+    expect weeks(check_hours())[1] == "2026-12-21 0:00 0:00 0:00 0:00 0:02 0:00 0"
+
+    write_file(
+      "rules",
+      `{"time_zone": "UTC", "day_starts_at": "00:05", "rounding": {"minutes": 6}}`,
+    )
+    Peers.set_punches("Mall in 20 23:00, Mall out 21 00:04")
+    expect weeks(check_hours())[1] == "2026-12-21 0:01 0:00 0:00 0:01 0:00 0:00 0"
+  })
+}
+
+test "a paid break is marked" {
+  with_services(() => {
+    write_file("rules", model_rules)
+    Peers.set_punches("{monday}, Mall break 14 12:00, Mall back 14 12:20")
+    expect section(check_hours(), "Shifts")[1]
+      == "Mon 2026-12-14 09:00 17:00 Mall 12:00-12:20 (paid) -"
+  })
+}
+
 test "a wrong password is reported" {
   with_services(() => {
     expect check_hours("CLOCK_PASSWORD=wrong")
@@ -436,6 +460,47 @@ test "an edit is reported with what it did to the hours, and stays in later repo
     expect section(later, "Edits since the last run") == ["None."]
     expect section(later, "Earlier edits, noticed on Mon 2027-03-01 10:00") == expected
     expect weeks(later) == weeks(edited)
+  })
+}
+
+test "the edits of several runs are all listed, and each run's have their own effect" {
+  with_services(() => {
+    Peers.set_roster("Mall 14 09:00 14 17:00 own")
+    with_break = "Mall break 14 12:00, Mall back 14 13:00"
+    shorter = "{shorter_monday}, {with_break}"
+    for hour, punched in ["{monday}, {with_break}", shorter, shorter, shorter] {
+      Peers.set_punches(punched)
+      if hour == 3 { Peers.set_roster("") }
+      expect check_hours().exit_code == 0
+      wait(1h)
+    }
+
+    Peers.set_punches("")
+    result = check_hours()
+    expect weeks(result) == ["2026-12-14 0:00 0:00 0:00 0:00 0:00 7:00 0"]
+    expect section(result, "Edits since the last run, on Mon 2027-03-01 12:00") == [
+      "- The clock-in at Mall on Mon 2026-12-14 09:00 was removed. Why?",
+      "- The clock-out at Mall on Mon 2026-12-14 16:00 was removed. Why?",
+      "- The break start at Mall on Mon 2026-12-14 12:00 was removed. Why?",
+      "- The break end at Mall on Mon 2026-12-14 13:00 was removed. Why?",
+      "- In the week of 2026-12-14, these edits took regular from 6:00 to 0:00.",
+    ]
+    expect section(result, "Earlier edits, noticed on Mon 2027-03-01 12:00") == [
+      "- Your rostered shift at Mall for Mon 2026-12-14 09:00 to 17:00 was removed. Did you know?",
+    ]
+    expect not result.stdout.contains("noticed on Mon 2027-03-01 11:00")
+    expect section(result, "Earlier edits, noticed on Mon 2027-03-01 10:00")[1]
+      == "- In the week of 2026-12-14, these edits took regular from 7:00 to 6:00."
+  })
+}
+
+test "a punch that's made while a slow run is going on isn't taken as backdated" {
+  with_services(() => {
+    set_peer_behavior("roster", Behavior { path: "/workers", delay: 2s })
+    expect check_hours().exit_code == 0
+
+    Peers.set_punches("Mall in 2027-03-01 09:00:02")
+    expect section(check_hours(), "Edits since") == ["None."]
   })
 }
 
