@@ -36,8 +36,6 @@ pub fn Calendar.workday(self, minute: Minute) -> Workday {
   while minute < @start_of(date) { date = plus_days(date, -1) }
 
   loop {
-    invariant @start_of(date) <= minute
-
     next = plus_days(date, 1)
     end = @start_of(next)
     if minute < end { return Workday { date, week: @week_of(date), end } }

@@ -27,7 +27,6 @@ pub fn revisions(history: History) -> List<Revision> {
   for at, run in history.runs {
     invariant found.size == max(at - 1, 0)
     invariant every id: Text { known.punches.get(id) == last_seen(history.runs[..at], id) }
-    invariant every earlier, revision in found { is_revision_after(earlier, revision, history) }
 
     if history.runs.get(at - 1) is some(previous) {
       found.push(Revision {

@@ -49,8 +49,10 @@ pub fn classify(worked: [Span], overtime: Overtime, calendar: Calendar) -> List<
       }
 
       invariant follows_rules(slices, overtime, calendar)
-      invariant counter.has_counted(slices, calendar)
       invariant every earlier in slices { earlier.span.end <= counted_until }
+
+      // The running totals are the sums of the slices in the latest day and week.
+      invariant counter.has_counted(slices, calendar)
 
       spec counter_before = counter
       slice = counter.first_slice(Span { start, end: span.end }, overtime, calendar)

@@ -56,7 +56,6 @@ pub fn Session.fetch_all<T: Record + Json + Owned + Equal + Copy>(self, list: St
   var records = Map<Text, T>()
   var page = @api.get_json<Page<T>>("/workers/{@worker}/{list}")
   loop {
-    invariant every key, kept in records { kept.belongs_to(@worker) and kept.key() == key }
     invariant last web.Client.get_json<Page<T>> returned sent and identical(sent, page)
     invariant every web.Client.get_json<Page<T>>(_, _) returned sent {
       identical(sent, page) or every record in sent.items { records.values().has(record) }

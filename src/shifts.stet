@@ -132,8 +132,6 @@ fn in_order(punches: [Punch]) -> List<Punch> {
 
   var sorted = punches.sorted_by(punch => (punch.store[..], punch.at, punch.id[..]))
   for at in 0..sorted.size {
-    invariant is_in_order(sorted)
-
     is_same_store = at > 0 and sorted[at - 1].store == sorted[at].store
     state = if is_same_store { sorted[at - 1].kind.after } else { :off }
     sorted.swap(at, at + find_next(sorted[at..], state))

@@ -49,6 +49,7 @@ proof fn counting_goes_on(
     regular_in(slice.week, slices),
   )
 
+  // Days and weeks only go forward, so a new one has no slices yet, and its total starts at zero.
   if before.day is some(day) {
     time.epoch_day_round_trip(day.date)
     time.epoch_day_round_trip(day.week)

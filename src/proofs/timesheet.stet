@@ -30,13 +30,10 @@ pub proof fn no_work_goes_missing(
   past = punches.filter(punch => punch.at <= now)
   used_means_held(worked)
   prove past.count_of(start) == 1 and past.has(end)
-  prove any shift in worked { shift.punches.has(start) }
   if worked.first_where(shift => shift.punches.has(start)) is some(shift) {
-    prove every punch in shift.punches { shifts.times_used(worked, punch) > 0 }
     prove every punch in shift.punches { punches.has(punch) }
     prove shifts.is_whole_shift(shift, past, rules.longest_shift)
     prove shift.first() == start
-    prove shift.punches.size > 1
     prove if shift.punches[1].at > end.at { shift.punches.has(end) }
     prove shift.punches[1] == end and shift.punches.size == 2
     prove pays_for(shift, minute, rules)
@@ -54,13 +51,6 @@ pub proof fn no_time_is_made_up(punches: [Punch], minute: Minute, now: Moment, r
   worked = shifts_until(now, punches, rules)
   used_means_held(worked)
   if worked.first_where(shift => pays_for(shift, minute, rules)) is some(shift) {
-    prove every punch in shift.punches { shifts.times_used(worked, punch) > 0 }
-    prove every punch in shift.punches { punches.has(punch) and punch.at <= now }
-    prove shifts.is_whole_shift(
-      shift,
-      punches.filter(punch => punch.at <= now),
-      rules.longest_shift,
-    )
     paid_means_enclosed(shift, punches, minute, now, rules)
   }
 }
