@@ -18,6 +18,7 @@
 ## Other rules that a user would notice
 - Seconds are dropped from a punch before it's rounded, and a time that's halfway between two steps goes to the later one.
 - Overtime is worked out from rounded time, over all stores together. Paid breaks count toward it, and travel between stores doesn't.
+- If the clocks show `day_starts_at` twice, the workday begins the first time. If they skip it, it begins when they would have shown it.
 - A break's length is taken before rounding. One that's over the paid limit is wholly unpaid.
 - In a shift with a missing punch, the stretches that have both of their punches still count.
 - After two clock-ins in a row, time counts from the second. After two clock-outs, it counts up to the first.
