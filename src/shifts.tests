@@ -82,3 +82,23 @@ test "a shift that's left open at one store doesn't decide a tie at another" {
   expect describe("A back 14 09:00, B out 14 09:00, B in 14 09:00")
     == "A no clock-in and break start no clock-out; B 09:00-09:00"
 }
+
+test "a missing break end doesn't cost the shift that follows straight on" {
+  tie = each("A out 14 13:00, A in 14 13:00", "A in 14 13:00, A out 14 13:00")
+  expect describe("A in 14 09:00, A break 14 12:00, {tie}, A out 14 17:00")
+    == "A 09:00-12:00 no break end; A 13:00-17:00"
+}
+
+test "a break with no start isn't counted as work when it ends with the shift" {
+  expect describe("A in 14 09:00, A back 14 13:00, A out 14 13:00")
+    == "A 13:00-13:00 no break start"
+}
+
+test "a shift that's too old to go on doesn't decide a tie" {
+  expect describe("A in 07 09:00, A in 14 09:00, A out 14 09:00, A out 14 22:00")
+    == "A no clock-out; A 09:00-09:00; A no clock-in"
+
+  // Its age goes by its first punch.
+  expect describe("A in 13 16:00, A back 13 20:00, A in 14 09:00, A out 14 09:00")
+    == "A no break start no clock-out; A 09:00-09:00"
+}
