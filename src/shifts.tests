@@ -60,7 +60,7 @@ test "punches with the same time are put in an order that makes sense" {
 type Pause = Int where 0 <= it <= 2
 type Steps = List<(Bool, Pause)> where it.size <= 12
 
-test "a day with no missing punch has no gaps, however they're tied" (steps: Steps) {
+fn day_of(steps: Steps) -> List<Punch> {
   var day = List<Punch>(), state = State.off, at = moment("14 09:00")
   for (takes_break, pause) in steps {
     kind: Kind = match state {
@@ -74,8 +74,46 @@ test "a day with no missing punch has no gaps, however they're tied" (steps: Ste
     state = kind.after
   }
 
-  gaps = rebuild(day, 16h).flat_map(shift => shift.gaps())
-  expect gaps.size == if state is :off { 0 } else { 1 }
+  day
+}
+
+fn gap_count(punches: [Punch]) -> Int { rebuild(punches, 16h).sum(shift => shift.gaps().size) }
+
+test "a day with no missing punch has no gaps, however they're tied" (steps: Steps) {
+  day = day_of(steps)
+  expect gap_count(day) == if (day.last()?.kind.after else :off) is :off { 0 } else { 1 }
+}
+
+test "a punch that's missing between two ties makes no more than one gap" (steps: Steps) {
+  day = day_of(steps)
+  for missed in 0..day.size {
+    later = day[missed + 1..].map(punch => Punch { ..punch, at: punch.at + 10m })
+    expect gap_count(day[..missed] + later) <= gap_count(day) + 1
+  }
+}
+
+// Any punches at all, whether or not they make sense.
+type Taps = List<(Kind, Pause)> where it.size <= 8
+
+fn tapped(taps: [(Kind, Pause)], start: Moment) -> List<Punch> {
+  List.filled_by(taps.size, at => {
+    Punch { id: "{start} {at}", store: "A", kind: taps[at].0, at: start + 10m * taps[at].1 }
+  })
+}
+
+fn without_ids(punches: [Punch]) -> List<List<(Kind, Moment)>> {
+  rebuild(punches, 16h).map(shift => shift.punches.map(punch => (punch.kind, punch.at)))
+}
+
+test "the punches' ids don't decide how they're paired" (taps: Taps) {
+  start = moment("14 09:00")
+  expect without_ids(tapped(taps, start)) == without_ids(tapped(taps.reversed(), start))
+}
+
+test "one day's punches don't decide how the next day's are paired" (first: Taps, second: Taps) {
+  monday = tapped(first, moment("14 09:00"))
+  tuesday = tapped(second, moment("15 09:00"))
+  expect without_ids(monday + tuesday) == without_ids(monday) + without_ids(tuesday)
 }
 
 test "a shift that's left open at one store doesn't decide a tie at another" {
