@@ -1,5 +1,5 @@
 // Pairs punches into shifts and breaks. It knows nothing of the roster.
-import ./punches { Punch, State }
+import ./punches { Kind, Punch, State }
 
 // The punches of one visit to a store, in order. Some may be missing.
 pub data Shift { punches: List<Punch> } where not punches.is_empty()
@@ -20,31 +20,65 @@ pub fn rebuild(punches: [Punch], longest: Duration) -> List<Shift> {
 
   claim every shift in result { is_whole_shift(shift, punches, longest) }
 
-  sorted = in_order(punches)
+  var sorted = punches.sorted_by(punch => (punch.store[..], punch.at))
   var shifts = List<Shift>()
-  for done, punch in sorted {
+  for done in 0..sorted.size {
+    invariant is_permutation(sorted, punches) and is_in_order(sorted)
     invariant every other: Punch {
       times_used(shifts, other) == sorted[..done].count(each => each == other)
     }
 
     invariant (shifts.size == 0) == (done == 0)
     invariant if done > 0 { shifts[shifts.size - 1].last() == sorted[done - 1] }
-    invariant every shift in shifts { is_one_visit(shift, longest) and skips_none(shift, sorted) }
+    invariant every shift in shifts { is_one_visit(shift, longest) and skips_none(shift, punches) }
     invariant if shifts.last() is some(open) {
       every earlier in sorted[..done] {
         is_not_after(earlier, open.first()) or open.punches.has(earlier)
       }
     }
 
-    invariant every at in 0..shifts.size - 1 { goes_to_its_end(shifts[at], sorted, longest) }
+    invariant every at in 0..shifts.size - 1 { goes_to_its_end(shifts[at], punches, longest) }
+
+    state = state_before(sorted[done], shifts, longest)
+    settle_tie(edit sorted, done, state)
+    punch = sorted[done]
+    prove every other: Punch {
+      times_used(shifts, other) == sorted[..done].count(each => each == other)
+    }
+
+    prove if shifts.last() is some(open) {
+      every earlier in sorted[..done] {
+        is_not_after(earlier, open.first()) or open.punches.has(earlier)
+      }
+    }
+
+    prove every other in punches { sorted.has(other) }
+    prove punches.has(punch)
+    prove every other in punches { sorted[..done].has(other) or is_not_after(punch, other) }
 
     prove if done > 0 {
-      every other in sorted {
+      every other in punches {
         is_not_after(other, sorted[done - 1]) or is_not_after(punch, other)
       }
     }
 
     prove if done > 0 and sorted[done - 1] == punch { sorted.count_of(punch) > 1 }
+    prove sorted.count_of(punch) == punches.count_of(punch)
+    prove if shifts.last() is some(open) {
+      open.last() == sorted[done - 1]
+        and open.last().store == open.first().store
+        and is_not_after(open.last(), punch)
+    }
+
+    prove if shifts.last() is some(open) {
+      every other in punches {
+        is_not_after(other, open.first()) or open.punches.has(other) or is_not_after(punch, other)
+      }
+    }
+
+    prove if shifts.last() is some(open) {
+      open.goes_on_to(punch, longest) or goes_to_its_end(open, punches, longest)
+    }
 
     if edit shifts.last() is some(shift) and shift.goes_on_to(punch, longest) {
       shift.punches.push(punch)
@@ -54,8 +88,7 @@ pub fn rebuild(punches: [Punch], longest: Duration) -> List<Shift> {
   }
 
   prove every punch in punches { sorted.has(punch) }
-  prove every punch in sorted { punches.has(punch) }
-  prove every shift in shifts { goes_to_its_end(shift, sorted, longest) }
+  prove every shift in shifts { goes_to_its_end(shift, punches, longest) }
   prove every shift in shifts { is_whole_shift(shift, punches, longest) }
   shifts.sorted_by(shift => shift.first().at)
 }
@@ -117,27 +150,28 @@ spec fn is_in_order(punches: [Punch]) -> Bool {
   }
 }
 
-fn Shift.goes_on_to(self, punch: Punch, longest: Duration) -> Bool {
-  punch.store == @store()
-    and @last().kind is not :clock_out
-    and punch.kind is not :clock_in
-    and punch.at - @first().at <= longest
+fn Shift.reaches(self, punch: Punch, longest: Duration) -> Bool {
+  punch.store == @store() and punch.at - @first().at <= longest
 }
 
-// Sorts by store, and then by time. A clock that only records minutes can give several punches the
-// same time, and those are put in an order that makes sense of them.
-fn in_order(punches: [Punch]) -> List<Punch> {
-  claim is_permutation(result, punches)
-  claim is_in_order(result)
+fn Shift.goes_on_to(self, punch: Punch, longest: Duration) -> Bool {
+  @reaches(punch, longest) and @last().kind is not :clock_out and punch.kind is not :clock_in
+}
 
-  var sorted = punches.sorted_by(punch => (punch.store[..], punch.at, punch.id[..]))
-  for at in 0..sorted.size {
-    is_same_store = at > 0 and sorted[at - 1].store == sorted[at].store
-    state = if is_same_store { sorted[at - 1].kind.after } else { :off }
-    sorted.swap(at, at + find_next(sorted[at..], state))
-  }
+// What the worker was doing, going by the shifts that come before this punch.
+fn state_before(punch: Punch, earlier: [Shift], longest: Duration) -> State {
+  shift = earlier.last() else return :off
+  if shift.reaches(punch, longest) { shift.last().kind.after } else { :off }
+}
 
-  sorted
+// A clock that only records minutes can give several punches the same time. This moves the one that
+// makes most sense to `at`.
+fn settle_tie(edit sorted: List<Punch>, at: Size, state: State) {
+  proved require at < sorted.size and is_in_order(sorted)
+  claim is_permutation(sorted, old sorted) and is_in_order(sorted)
+  claim sorted[..at] == (old sorted)[..at]
+
+  sorted.swap(at, at + find_next(sorted[at..], state))
 }
 
 // Chooses among the punches that are tied for first place.
@@ -146,15 +180,23 @@ fn find_next(rest: [Punch], state: State) -> Size {
   claim result < rest.size and rest[result].store == rest[0].store and rest[result].at == rest[0].at
 
   tied = rest[..rest.partition_point(p => p.store == rest[0].store and p.at == rest[0].at)]
+  kinds = tied.map(punch => punch.kind)
+  kinds.find(next_kind(kinds, state)) else panic("that kind is among the tied ones")
+}
 
-  // A break that ends at once has to come before a clock-out, and any other after it.
-  is_empty_break = state is :working and tied.any(punch => punch.kind is :break_end)
-  preferred = tied.find_where(punch => {
-    punch.kind == if is_empty_break { :break_start } else { :clock_out }
-  })
+fn next_kind(tied: [Kind], state: State) -> Kind {
+  claim tied.is_empty() or tied.has(result)
 
-  if state is :working and preferred is some(found) { return found }
-  tied.find_where(punch => punch.kind.before == state) else 0
+  // If most of them stop work, then work was going on, whatever the earlier punches say.
+  may_start_work = 2 * tied.count(kind => kind.before is :working) <= tied.size
+  if may_start_work and state is :off and tied.has(:clock_in) { return :clock_in }
+  if may_start_work and state is :on_break and tied.has(:break_end) { return :break_end }
+
+  // A break that ends now comes before a clock-out, and one that goes on comes after a clock-in.
+  if tied.has(:break_start) and tied.has(:break_end) { return :break_start }
+  if tied.has(:break_end) { return :break_end }
+  if tied.has(:clock_out) { return :clock_out }
+  if tied.has(:clock_in) { :clock_in } else { :break_start }
 }
 
 // The time between two punches that belong together, which was either work or a break.
