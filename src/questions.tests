@@ -89,6 +89,25 @@ test "two shifts for one rostered shift are taken together" {
   ]
 }
 
+test "a missing punch doesn't hide hours that are missing elsewhere in the shift" {
+  stray = each("A back 14 11:00", "A in 14 09:01")
+  expect asked("A in 14 09:00, {stray}, A out 14 13:00", monday).has(
+    "You were rostered at A for Mon 2026-12-14 09:00 to 17:00, but weren't clocked in for 4:00 of "
+      + "it. Did you work that time?"
+  )
+}
+
+test "a shift that lacks a punch isn't taken for one that was rostered after its clock-out" {
+  expect asked("A in 14 09:00, A back 14 11:00, A out 14 13:00", "A 14 14:00 14 18:00 own") == [
+    "A has no break start after the clock-in on Mon 2026-12-14 09:00 and before the break end on "
+      + "Mon 2026-12-14 11:00. That time isn't counted. When was it?",
+    "Your shift at A from Mon 2026-12-14 09:00 isn't on your roster. It's counted. Does payroll "
+      + "know that you worked it?",
+    "You were rostered at A for Mon 2026-12-14 14:00 to 18:00, but it has no punches. Nothing is "
+      + "counted. Did you work it?",
+  ]
+}
+
 test "extra time on a rostered shift isn't asked about, even if it was given away" {
   expect asked("A in 14 09:00, A out 14 20:00", "{monday}, A 14 17:00 14 20:00 given").is_empty()
 }
