@@ -1,4 +1,5 @@
 import ./helpers { moment, punches_of, roster_of, rules_with }
+import ./punches { Kind }
 import ./timesheet
 
 fn asked(punched: Str, rostered: Str, now: Str = "31 00:00", members: Str = "") -> List<Text> {
@@ -106,6 +107,49 @@ test "a shift that lacks a punch isn't taken for one that was rostered after its
     "You were rostered at A for Mon 2026-12-14 14:00 to 18:00, but it has no punches. Nothing is "
       + "counted. Did you work it?",
   ]
+}
+
+// Each hour from 09:00 has any kind of punch, or none.
+type Taps = List<Kind?> where it.size <= 8
+
+// Returns how many hours of the rostered shift are asked about.
+fn hours_asked(taps: Taps, first: Int, hours: Int) -> Int {
+  var punched = List<Text>()
+  for at, tap in taps {
+    if tap is some(kind) {
+      punched.push("A {["in", "break", "back", "out"][Int(kind)]} 14 {(9 + at).zero_pad(2)}:00")
+    }
+  }
+
+  planned = "A 14 {first.zero_pad(2)}:00 14 {(first + hours).zero_pad(2)}:00 own"
+  texts = asked(punched.join(","), planned)
+  text = texts.first_where(each => each.starts_with("You were rostered")) else return 0
+  (_, some(length)) = text.cut_text("weren't clocked in for ") else return hours
+  length.cut(':').0.to_int() else panic("that isn't a length")
+}
+
+// Counts the hours in which the punches on both sides agree that the worker was off the clock.
+fn hours_off(taps: Taps, first: Int, hours: Int) -> Int {
+  var off = 0
+  for hour in first..first + hours {
+    passed = (hour - 8).clamp(0, taps.size)
+    previous = taps[..passed].filter_map(tap => tap).last() else :clock_out
+    next = taps[passed..].filter_map(tap => tap).first() else :clock_in
+    if previous is :clock_out and next is :clock_in { off += 1 }
+  }
+
+  off
+}
+
+test "rostered time off the clock is asked about, whatever else is missing" (
+  taps: Taps,
+  start: Hours,
+  hours: Hours,
+) {
+  expect hours_asked(taps, 8, 9) == hours_off(taps, 8, 9)
+
+  // A shift that has no clock-out may have gone on into this one, which is still asked about.
+  expect hours_off(taps, 7 + start, hours) <= hours_asked(taps, 7 + start, hours) <= hours
 }
 
 test "extra time on a rostered shift isn't asked about, even if it was given away" {
