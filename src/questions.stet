@@ -4,8 +4,8 @@ import ./length { Length }
 import ./punches { Punch }
 import ./roster { Rostered }
 import ./rules { Rules }
-import ./shifts { Gap, Shift, Stretch }
-import ./visits { Visit }
+import ./shifts { Gap, Stretch }
+import ./visits { Bounds, Visit }
 
 // `at` is the time that the question is about.
 pub data Question { at: Moment, text: Text }
@@ -30,7 +30,7 @@ pub fn ask(
     if about_unrostered(visit, rules.calendar) is some(question) { questions.push(question) }
   }
 
-  clocked = shifts_by_slot(matched)
+  clocked = bounds_by_slot(matched)
   for each in planned {
     if not each.standing.is_yours or each.slot.end > now { continue }
     if about_rostered(each, clocked.get(each.slot.id) else [], rules) is some(question) {
@@ -107,16 +107,16 @@ fn about_unrostered(visit: Visit, calendar: Calendar) -> Question? {
   Question { at: start, text }
 }
 
-fn shifts_by_slot(matched: [Visit]) -> Map<Text, List<Shift>> {
-  var clocked = Map<Text, List<Shift>>()
+fn bounds_by_slot(matched: [Visit]) -> Map<Text, List<Bounds>> {
+  var clocked = Map<Text, List<Bounds>>()
   for visit in matched {
-    for each in visit.rostered { clocked.get_or_insert(each.slot.id, []).push(visit.shift) }
+    for each in visit.rostered { clocked.get_or_insert(each.slot.id, []).push(visit.bounds) }
   }
 
   clocked
 }
 
-fn about_rostered(rostered: Rostered, clocked: [Shift], rules: Rules) -> Question? {
+fn about_rostered(rostered: Rostered, clocked: [Bounds], rules: Rules) -> Question? {
   slot = rostered.slot
   planned = "You were rostered at {slot.store} for "
     + "{rules.calendar.show_range(slot.start, slot.end)}{rostered.standing.note}"
@@ -125,12 +125,8 @@ fn about_rostered(rostered: Rostered, clocked: [Shift], rules: Rules) -> Questio
     return Question { at: slot.start, text }
   }
 
-  // A missing punch has a question of its own.
-  if clocked.any(shift => not shift.gaps().is_empty()) { return none }
-
-  var absent = slot.end - slot.start
-  for shift in clocked { absent -= visits.overlap(shift, slot) }
-  minutes = absent / 1m
+  // Time beside a missing punch has a question of its own.
+  minutes = visits.unclocked(slot, clocked) / 1m
   if 1m * minutes <= rules.roster_tolerance { return none }
   text = "{planned}, but weren't clocked in for {Length { minutes }} of it. Did you work that time?"
   Question { at: slot.start, text }

@@ -83,8 +83,10 @@ test "two shifts for one rostered shift are taken together" {
       + "it. Did you work that time?",
   ]
 
-  // If either lacks a punch, that's the only question.
+  // A missing clock-out can't explain the hour between them.
   expect asked("{morning}, A in 14 13:00", monday) == [
+    "You were rostered at A for Mon 2026-12-14 09:00 to 17:00, but weren't clocked in for 1:00 of "
+      + "it. Did you work that time?",
     "A has no clock-out after the clock-in on Mon 2026-12-14 13:00. That time isn't counted. "
       + "When was it? For reference, the roster had Mon 2026-12-14 09:00 to 17:00.",
   ]
