@@ -27,6 +27,17 @@ test "a pending swap is only noted in its own direction" {
   expect standings([shift()], [handed("ann", "bo"), handed("ann", "cy", :pending)]) == [:given]
 }
 
+test "a shift that's dropped from the roster wasn't given away by a pending swap" {
+  expect standings([], [handed("ann", "bo", :pending)]).is_empty()
+}
+
+test "a pending swap doesn't set the times of a shift that was taken" {
+  morning = roster_of("Mall 14 09:00 14 13:00 own")[0].slot
+  offer = Swap { ..handed("ann", "cy", :pending), shift: morning }
+  expect follow_swaps("ann", [], [offer, handed("bo", "ann")])
+    == [Rostered { slot: shift(), standing: :giving }]
+}
+
 type Worker = ann | bo | cy
 
 test "a chain of swaps ends with its last taker, in either order" (
