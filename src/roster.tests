@@ -55,3 +55,33 @@ test "a chain of swaps ends with its last taker, in either order" (
   published: List<Slot> = if first is :ann { [shift()] } else { [] }
   expect standings(published, swaps).any(standing => standing.is_yours) == (holder is :ann)
 }
+
+// Each swap is Ann's to give or to take, and has its own idea of how long the shift is.
+type Hours = Int where 1 <= it <= 3
+type Offers = List<(Bool, SwapStatus, Hours)> where it.size <= 5
+
+fn swaps_of(offers: Offers) -> List<Swap> {
+  offers.map(((is_giver, status, hours)) => {
+    swap = if is_giver { handed("ann", "bo", status) } else { handed("bo", "ann", status) }
+    Swap { ..swap, shift: Slot { ..shift(), end: shift().start + 1h * hours } }
+  })
+}
+
+// Lists the shifts that are Ann's or that she gave away, and says which.
+fn settled(published: [Slot], swaps: [Swap]) -> List<(Slot, Bool)> {
+  follow_swaps("ann", published, swaps)
+    .filter(rostered => rostered.standing is not :taking)
+    .map(rostered => (rostered.slot, rostered.standing.is_yours))
+}
+
+test "swaps that aren't approved settle nothing" (offers: Offers, is_published: Bool) {
+  published: List<Slot> = if is_published { [shift()] } else { [] }
+  swaps = swaps_of(offers)
+  expect settled(published, swaps)
+    == settled(published, swaps.filter(swap => swap.status is :approved))
+}
+
+test "the order of the swaps changes nothing" (offers: Offers) {
+  swaps = swaps_of(offers)
+  expect follow_swaps("ann", [], swaps) == follow_swaps("ann", [], swaps.reversed())
+}
