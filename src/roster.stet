@@ -26,8 +26,12 @@ pub Rostered is Json
 // Lists the shifts that were published for the worker or offered to them.
 pub fn follow_swaps(worker: Str, published: [Slot], swaps: [Swap]) -> List<Rostered> {
   var tallies = Map.of(published, slot => (slot.id, Tally { slot, is_published: true }))
-  for swap in swaps {
+  for swap in swaps.sorted_by(precedence) {
     if swap.status is :declined | :canceled { continue }
+
+    // An offer to give a shift away can outlast the shift.
+    if swap.status is :pending and swap.to != worker and not tallies.has(swap.shift.id) { continue }
+
     edit tally = tallies.get_or_insert(swap.shift.id, Tally { slot: swap.shift })
     if swap.status is :pending {
       if swap.from == worker { tally.is_giving = true }
@@ -39,6 +43,13 @@ pub fn follow_swaps(worker: Str, published: [Slot], swaps: [Swap]) -> List<Roste
   }
 
   tallies.map((_, tally) => Rostered { slot: tally.slot, standing: tally.standing() })
+}
+
+// Each swap has a copy of its shift, and the first is used for one that isn't published. Approved
+// swaps come first, and then the earliest and longest copy.
+fn precedence(swap: Swap) -> (Bool, Moment, Duration, Text) {
+  shift = swap.shift
+  (swap.status is not :approved, shift.start, shift.start - shift.end, shift.store)
 }
 
 // Swaps are counted and not replayed, so a chain of them can arrive in any order.

@@ -69,8 +69,9 @@ fn swaps_of(offers: Offers) -> List<Swap> {
 
 // Lists the shifts that are Ann's or that she gave away, and says which.
 fn settled(published: [Slot], swaps: [Swap]) -> List<(Slot, Bool)> {
+  has_moved = swaps.any(swap => swap.status is :approved)
   follow_swaps("ann", published, swaps)
-    .filter(rostered => rostered.standing is not :taking)
+    .filter(rostered => has_moved or rostered.standing is not :taking)
     .map(rostered => (rostered.slot, rostered.standing.is_yours))
 }
 
