@@ -541,6 +541,19 @@ test "a break that's slipped in afterward is an edit, and new work isn't" {
   })
 }
 
+test "an edit of less than a second shows what changed" {
+  with_services(() => {
+    Peers.set_punches("Mall in 14 09:00")
+    expect check_hours().exit_code == 0
+
+    Peers.set_punches("Mall in 14 09:00:00.25")
+    expect section(check_hours(), "Edits since") == [
+      "- The clock-in at Mall on Mon 2026-12-14 09:00 was changed to a clock-in at Mall on "
+        + "Mon 2026-12-14 09:00 and 0.25 s. Is that right?",
+    ]
+  })
+}
+
 test "a shift that's backdated to between two earlier runs is an edit" {
   with_services(() => {
     for _ in 0..2 {
