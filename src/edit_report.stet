@@ -28,12 +28,18 @@ fn about_punch(change: PunchEdit, calendar: Calendar) -> Text {
   }
 }
 
-// An edit of a few seconds can decide how a punch is rounded, so those are shown too.
 fn named(punch: Punch, calendar: Calendar) -> Text {
-  seconds = punch.at.seconds().floor_mod(60)
-  extra = if seconds == 0 { "" } else { " and {seconds} s" }
-  "{punch.kind.title} at {punch.store} on {calendar.show(punch.at)}{extra}"
+  "{punch.kind.title} at {punch.store} on {show_exactly(punch.at, calendar)}"
 }
+
+// An edit of a few seconds can decide how a punch is rounded, so those are shown too.
+fn show_exactly(moment: Moment, calendar: Calendar) -> Text {
+  if is_on_the_minute(moment) { return calendar.show(moment) }
+  seconds = (moment - moment.round_down(1m)).float_seconds().to_fixed(6).without_trailing_zeros()
+  "{calendar.show(moment)} and {seconds} s"
+}
+
+fn is_on_the_minute(moment: Moment) -> Bool { moment == moment.round_down(1m) }
 
 fn about_roster(change: RosterEdit, calendar: Calendar) -> Text {
   was = "Your rostered shift at {place_and_time(change.was.slot, calendar)}"
@@ -46,7 +52,11 @@ fn about_roster(change: RosterEdit, calendar: Calendar) -> Text {
 }
 
 fn place_and_time(slot: Slot, calendar: Calendar) -> Text {
-  "{slot.store} for {calendar.show_range(slot.start, slot.end)}"
+  if is_on_the_minute(slot.start) and is_on_the_minute(slot.end) {
+    return "{slot.store} for {calendar.show_range(slot.start, slot.end)}"
+  }
+
+  "{slot.store} for {show_exactly(slot.start, calendar)} to {show_exactly(slot.end, calendar)}"
 }
 
 fn about_hours(before: Timesheet, after: Timesheet) -> List<Text> {
