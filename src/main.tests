@@ -245,6 +245,8 @@ test "a list whose second page is bad isn't taken to have ended" {
         FakeResponse { status: 404 },
         FakeResponse { status: 503 },
         FakeResponse { body: `{"error": "try later"}` },
+        FakeResponse { body: `{"items": []}` },
+        FakeResponse { body: "\{\"items\": [{record}], \"next_cursor\": \"at 6\"}" },
         FakeResponse { body: `{"items": [], "next": "at 6"}` },
         FakeResponse { body: "\{\"items\": [{record.replace("clock-ann", "bo")}]}" },
       )
