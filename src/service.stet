@@ -23,7 +23,8 @@ pub trait Record {
   belongs_to(self, worker: Str) -> Bool
 }
 
-data Page<T> { items: List<T>, next: Text? }
+// `next` is none if the page leaves it out, and some(none) if it's null, as on the last page.
+data Page<T> { items: List<T>, next: Text?? }
 Page<T: Json + Owned> is Json
 
 // Returns the whole of one of the worker's lists, or fails. Part of a list would look as if the
@@ -47,7 +48,7 @@ pub fn Session.fetch_all<T: Record + Json + Owned + Equal + Copy>(self, list: St
   }
 
   claim if succeeds {
-    last web.Client.get_json<Page<T>> returned sent and sent.next is none
+    last web.Client.get_json<Page<T>> returned sent and sent.next is some(none)
   }
 
   claim if succeeds { web.Client.get_json never failed }
@@ -67,7 +68,8 @@ pub fn Session.fetch_all<T: Record + Json + Owned + Equal + Copy>(self, list: St
 
     known = records.size
     add_page(edit records, page.items, @worker)
-    cursor = page.next else return records.values()
+    next = page.next else return records.values()
+    cursor = next else return records.values()
     if records.size == known { fail error.other("its pages don't lead to an end") }
     page = @api.get_json<Page<T>>("/workers/{@worker}/{list}?cursor={cursor}")
   }
