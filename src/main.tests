@@ -248,7 +248,9 @@ test "a list whose second page is bad isn't taken to have ended" {
         FakeResponse { body: `{"items": []}` },
         FakeResponse { body: "\{\"items\": [{record}], \"next_cursor\": \"at 6\"}" },
         FakeResponse { body: `{"items": [], "next": "at 6"}` },
-        FakeResponse { body: "\{\"items\": [{record.replace("clock-ann", "bo")}]}" },
+        FakeResponse {
+          body: "\{\"items\": [{record.replace("clock-ann", "bo")}], \"next\": null}",
+        },
       )
     )
     result = check_hours()
@@ -269,7 +271,7 @@ test "a password doesn't follow a redirect to the other service" {
 test "another worker's rostered shift is refused" {
   with_services(() => {
     Peers.set_roster("Mall 14 09:00 14 17:00 own")
-    body = "\{\"items\": [{Peers.shifts[0].replace("roster-ann", "cy")}]}"
+    body = "\{\"items\": [{Peers.shifts[0].replace("roster-ann", "cy")}], \"next\": null}"
     set_peer_behavior("roster", Behavior { path: "/workers/roster-ann/shifts", body })
     expect check_hours() == failed(3, "can't read the roster: it sent another worker's records")
     expect read_file("kept/history.json") is none
@@ -280,7 +282,7 @@ test "one shift can have several swaps" {
   with_services(() => {
     Peers.set_roster("Mall 14 09:00 14 17:00 taken")
     declined = Peers.swaps[0].replace("swap-s1", "swap-0").replace("approved", "declined")
-    body = "\{\"items\": [{declined}, {Peers.swaps[0]}]}"
+    body = "\{\"items\": [{declined}, {Peers.swaps[0]}], \"next\": null}"
     set_peer_behavior("roster", Behavior { path: "/workers/roster-ann/swaps", body })
     expect section(check_hours(), "Questions")[0].contains("(taken in a swap), but it has no")
   })
@@ -289,7 +291,7 @@ test "one shift can have several swaps" {
 test "a swap between two other people is refused" {
   with_services(() => {
     Peers.set_roster("Mall 14 09:00 14 17:00 taken")
-    body = "\{\"items\": [{Peers.swaps[0].replace("roster-ann", "cy")}]}"
+    body = "\{\"items\": [{Peers.swaps[0].replace("roster-ann", "cy")}], \"next\": null}"
     set_peer_behavior("roster", Behavior { path: "/workers/roster-ann/swaps", body })
     expect check_hours() == failed(3, "can't read the roster: it sent another worker's records")
   })

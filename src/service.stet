@@ -68,7 +68,7 @@ pub fn Session.fetch_all<T: Record + Json + Owned + Equal + Copy>(self, list: St
 
     known = records.size
     add_page(edit records, page.items, @worker)
-    next = page.next else return records.values()
+    next = page.next else fail error.other("a page doesn't say whether it's the last")
     cursor = next else return records.values()
     if records.size == known { fail error.other("its pages don't lead to an end") }
     page = @api.get_json<Page<T>>("/workers/{@worker}/{list}?cursor={cursor}")
