@@ -390,7 +390,12 @@ test "runs at the same time take turns, and all are saved" {
 
 test "a damaged history is left as it is" {
   with_services(() => {
-    damaged = each("", `{"worker": {"clock": "clock-ann", "roster": "roster-ann"}, "runs": [`)
+    damaged = each(
+      "",
+      `{"worker": {"clock": "clock-ann", "roster": "roster-ann"}, "runs": [`,
+      `{"worker": {"clock": "clock-ann", "roster": "roster-ann"}, "runs": []}`,
+      `{"worker": {"clock": "clock-ann", "roster": "roster-ann"}}`,
+    )
     write_file("kept/history.json", damaged)
     expect check_hours().exit_code == 4
     expect read_file("kept/history.json") == damaged
