@@ -67,6 +67,8 @@ fn load(folder: Path) -> History? {
     any io.read(_, _) failed cause { cause.reason is :missing }
   }
 
+  claim if succeeds and result is some(saved) { not saved.runs.is_empty() }
+
   json.decode_saved<History>(io.read("{folder}/history.json")) catch e {
     if e is io.Error(cause) and cause.reason is :missing { return none }
     fail Failure { problem: :no_history, message: "can't read the history: {e}" }
