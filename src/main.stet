@@ -69,10 +69,17 @@ fn load(folder: Path) -> History? {
 
   claim if succeeds and result is some(saved) { not saved.runs.is_empty() }
 
-  json.decode_saved<History>(io.read("{folder}/history.json")) catch e {
+  saved = json.decode_saved<History>(io.read("{folder}/history.json")) catch e {
     if e is io.Error(cause) and cause.reason is :missing { return none }
     fail Failure { problem: :no_history, message: "can't read the history: {e}" }
   }
+
+  // Every save adds a run, so one that has none is damaged.
+  if saved.runs.is_empty() {
+    fail Failure { problem: :no_history, message: "can't read the history: it has no runs" }
+  }
+
+  saved
 }
 
 fn save(folder: Path, updated: History) {
@@ -143,8 +150,8 @@ fn update(folder: Path) -> History {
 
 // A seasonal worker's accounts may be closed before the last pay is settled.
 fn recall(folder: Path) -> History {
-  if load(folder) is some(saved) and not saved.runs.is_empty() { return saved }
-  fail Failure { problem: :no_history, message: "no run has been saved in that folder" }
+  load(folder)
+    else fail Failure { problem: :no_history, message: "no run has been saved in that folder" }
 }
 
 fn run(options: Options) {

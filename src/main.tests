@@ -425,10 +425,9 @@ test "a punch is saved exactly, so the next run finds no edit" {
 
 test "two workers' records are never mixed" {
   with_services(() => {
-    other = `{"worker": {"clock": "clock-ann", "roster": "roster-ann"}, "runs": []}`.replace(
-      each("clock-ann", "roster-ann"),
-      "bo",
-    )
+    expect check_hours().exit_code == 0
+    saved = read_file("kept/history.json") else panic("nothing is saved")
+    other = saved.replace(each("clock-ann", "roster-ann"), "bo")
     write_file("kept/history.json", other)
     expect check_hours() == failed(4, "that folder has another worker's history")
     expect read_file("kept/history.json") == other
