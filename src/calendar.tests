@@ -63,6 +63,20 @@ test "workdays follow one another without overlap, around the clock changes of e
   }
 }
 
+// If one did, workdays could go backward, and counting the hours would panic.
+test "no workday begins before the previous one, at any clock change of any zone up to 2040" {
+  day_starts_at = each("00:00", "02:30", "23:30")
+  for zone_name in tzdata.names() {
+    local = calendar_in(zone_name, :monday, day_starts_at)
+    var after = moment("0001-01-01 00:00")
+    while local.zone.next_change(after) is some(change) and time.date(change).year <= 2040 {
+      dates = List.filled_by(5, days => plus_days(time.date(change), days - 2))
+      expect dates.map(date => local.start_of(date)).is_sorted()
+      after = change
+    }
+  }
+}
+
 test "seconds are dropped" {
   expect minute_of(moment("14 09:00:59")) == minute("14 09:00")
   expect minute_of(moment("1969-12-31 23:59:59.5")) == -1
