@@ -15,8 +15,8 @@ import ./rules
 import ./time_clock
 
 // What's saved begins with all of the runs that were there, so no punch is lost.
-claim before save(_, updated) {
-  last load returned saved
+claim before save(folder, updated) {
+  last load(folder) returned saved
     and (saved is none or (saved is some(earlier) and extends(updated, earlier)))
 }
 
@@ -61,6 +61,8 @@ fn lock(folder: Path) -> io.Lock {
   io.lock("{folder}/")
 }
 
+fn history_file(folder: Path) -> Path { "{folder}/history.json" }
+
 // A file that can't be read is a failure, since starting afresh would overwrite it.
 fn load(folder: Path) -> History? {
   claim if succeeds and result is none {
@@ -69,7 +71,16 @@ fn load(folder: Path) -> History? {
 
   claim if succeeds and result is some(saved) { not saved.runs.is_empty() }
 
-  saved = json.decode_saved<History>(io.read("{folder}/history.json")) catch e {
+  // It's all that the file holds.
+  claim if succeeds and result is some(saved) {
+    any io.read(file, _) returned contents {
+      file == history_file(folder) and any json.decode_saved<History>(source) returned decoded {
+        source == contents and identical(saved, decoded)
+      }
+    }
+  }
+
+  saved = json.decode_saved<History>(io.read(history_file(folder))) catch e {
     if e is io.Error(cause) and cause.reason is :missing { return none }
     fail Failure { problem: :no_history, message: "can't read the history: {e}" }
   }
@@ -83,7 +94,13 @@ fn load(folder: Path) -> History? {
 }
 
 fn save(folder: Path, updated: History) {
-  io.save_private("{folder}/history.json", json.pretty(json.encode(updated)))
+  claim never uses files except [io.save_private]
+  claim if succeeds { io.save_private returned _ }
+  claim before io.save_private(file, contents) {
+    file == history_file(folder) and contents == json.pretty(json.encode(updated)).bytes
+  }
+
+  io.save_private(history_file(folder), json.pretty(json.encode(updated)))
 }
 
 // Runs calls to one service, and says which it was if they fail.
@@ -125,6 +142,11 @@ fn fetch() -> (Worker, Records) {
 
 // Fetches the worker's records, and adds them to the history.
 fn update(folder: Path) -> History {
+  // No punch is shown that hasn't been saved.
+  claim if succeeds {
+    any save(into, kept) returned _ { into == folder and identical(kept, result) }
+  }
+
   // The lock covers the fetch too. Otherwise a slower run could save older records last, and they
   // would look like edits.
   _lock = lock(folder) catch e {
