@@ -159,6 +159,15 @@ test "each shift is shown beside the roster, after swaps" {
   })
 }
 
+test "the rostered shifts beside a shift are in order of time" {
+  with_services(() => {
+    Peers.set_punches(monday)
+    Peers.set_roster("Mall 14 13:00 14 17:00 own, Mall 14 09:00 14 13:00 taken")
+    expect section(check_hours(), "Shifts")[1]
+      == "Mon 2026-12-14 09:00 17:00 Mall - 09:00-13:00 (taken in a swap), 13:00-17:00"
+  })
+}
+
 test "a week is listed if rounding gave it its only minutes, or took them away" {
   with_services(() => {
     Peers.set_roster("Mall 20 23:00 21 00:00 own")
