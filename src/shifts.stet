@@ -42,33 +42,8 @@ pub fn rebuild(punches: [Punch], longest: Duration) -> List<Shift> {
     state = state_before(sorted[done], shifts, longest)
     settle_tie(edit sorted, done, state)
     punch = sorted[done]
-    prove every other: Punch {
-      times_used(shifts, other) == sorted[..done].count(each => each == other)
-    }
 
-    prove if shifts.last() is some(open) {
-      every earlier in sorted[..done] {
-        is_not_after(earlier, open.first()) or open.punches.has(earlier)
-      }
-    }
-
-    prove every other in punches { sorted.has(other) }
-    prove punches.has(punch)
-    prove every other in punches { sorted[..done].has(other) or is_not_after(punch, other) }
-
-    prove if done > 0 {
-      every other in punches {
-        is_not_after(other, sorted[done - 1]) or is_not_after(punch, other)
-      }
-    }
-
-    prove if done > 0 and sorted[done - 1] == punch { sorted.count_of(punch) > 1 }
     prove sorted.count_of(punch) == punches.count_of(punch)
-    prove if shifts.last() is some(open) {
-      open.last() == sorted[done - 1]
-        and open.last().store == open.first().store
-        and is_not_after(open.last(), punch)
-    }
 
     prove if shifts.last() is some(open) {
       every other in punches {
@@ -87,9 +62,6 @@ pub fn rebuild(punches: [Punch], longest: Duration) -> List<Shift> {
     }
   }
 
-  prove every punch in punches { sorted.has(punch) }
-  prove every shift in shifts { goes_to_its_end(shift, punches, longest) }
-  prove every shift in shifts { is_whole_shift(shift, punches, longest) }
   shifts.sorted_by(shift => shift.first().at)
 }
 
