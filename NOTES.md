@@ -6,6 +6,10 @@
 - **Is there a holiday rate?** The spec only speaks of overtime and rounding, so the pay categories are regular, overtime and double time.
 - **Can a shift begin at one store and end at another?** It's taken as two shifts that each lack a punch, so it's asked about and not counted.
 - **Can stores be in different time zones?** Their punches are compared as instants, but days and weeks follow the one zone in the rules.
+- **Should a punch that was entered ahead of time stay in question?** It's asked about until its time comes, and then counts like any other. If an employer fills in clock-outs from the roster, it could be asked about for good.
+- **What if tied punches can be read two ways?** With a clock-in and a clock-out at 13:00 and a clock-out at 17:00, either the morning's clock-in or the afternoon's is missing. The earlier punches decide, so the afternoon is asked about and not counted. The same happens if a morning shift has two clock-outs in that minute. Letting the later punches decide would count it.
+- **Should a very long break or stretch of work be asked about?** Neither is. A break of six hours is just unpaid. And if a clock-out and the next clock-in are both missing, the time between counts, as long as it's within `longest_shift`.
+- **Does the clock keep a punch's id when it's edited?** That's assumed. A replacement with a new id and a time after the last run is taken as new work. The old punch is reported as removed, but "Before edits" may miss the hours that were lost.
 
 ## Rules that must always hold
 1. Every minute that I worked is counted once, in one pay category, even across midnight or between stores.
@@ -22,14 +26,17 @@
 - A break's length is taken before rounding. One that's over the paid limit is wholly unpaid.
 - In a shift with a missing punch, the stretches that have both of their punches still count.
 - After two clock-ins in a row, time counts from the second. After two clock-outs, it counts up to the first.
+- Punches with the same store and time are put in the order that fits the shift so far. Their ids play no part.
 - The latest shift isn't asked about for lacking a clock-out until it's older than `longest_shift`.
-- A punch that's dated in the future is asked about, and isn't counted until a run after that time.
+- A punch that's dated after the run began is asked about, and isn't counted until a run after that time.
 - Time that's clocked counts whether or not it was rostered. A shift that isn't on the roster is asked about, and extra time on one that is rostered isn't.
+- Rostered time before a clock-in or after a clock-out is asked about even if the shift lacks another punch, unless the missing one could explain it.
 - Only an approved swap moves a shift, and it moves the whole of it. A rostered shift is only asked about once it's over.
+- A shift has its published times. One that wasn't published for you has those in its swaps, going by approved ones first, and then the earliest and longest.
 - A new punch is reported as added afterward if its time isn't later than the previous run. So a store's clock that uploads late looks the same as a manager's addition.
 - A change to the roster is reported if the shift was yours, and had begun by the time that the change was noticed.
 - Edits stay in every later report. Their effect is worked out with today's rules.
 - Every run fetches all of the worker's records. If a service drops old punches, they're reported as removed.
 - If either service fails, there's no report and nothing is saved.
-- A folder holds one worker's history, and is refused for another. A damaged history is never overwritten.
+- A folder holds one worker's history, and is refused for another. A history that can't be read, or has no runs, is never overwritten.
 - Times outside the years 1 to 9998 are refused.
