@@ -43,6 +43,15 @@ pub fn rebuild(punches: [Punch], longest: Duration) -> List<Shift> {
     settle_tie(edit sorted, done, state)
     punch = sorted[done]
 
+    // No punch lies between this one and the one before it.
+    prove if done > 0 {
+      every other in punches {
+        is_not_after(other, sorted[done - 1]) or is_not_after(punch, other)
+      }
+    }
+
+    prove punches.has(punch)
+    prove if done > 0 and sorted[done - 1] == punch { sorted.count_of(punch) > 1 }
     prove sorted.count_of(punch) == punches.count_of(punch)
 
     prove if shifts.last() is some(open) {
