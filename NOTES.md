@@ -1,15 +1,8 @@
 # Notes
 
 ## Open questions about the spec
-- **Which services?** The spec names no product, so the program defines a small API of its own, which README.md describes. A real employer's services will need an adapter.
-- **Which version of an edited punch counts?** The expected hours follow the clock's current punches, since an edit may be a fair correction. The hours before any edits are shown beside them.
-- **Is there a holiday rate?** The spec only speaks of overtime and rounding, so the pay categories are regular, overtime and double time.
-- **Can a shift begin at one store and end at another?** It's taken as two shifts that each lack a punch, so it's asked about and not counted.
-- **Can stores be in different time zones?** Their punches are compared as instants, but days and weeks follow the one zone in the rules.
 - **Should a punch that was entered ahead of time stay in question?** It's asked about until its time comes, and then counts like any other. If an employer fills in clock-outs from the roster, it could be asked about for good.
-- **What if tied punches can be read two ways?** With a clock-in and a clock-out at 13:00 and a clock-out at 17:00, either the morning's clock-in or the afternoon's is missing. The earlier punches decide, so the afternoon is asked about and not counted. The same happens if a morning shift has two clock-outs in that minute. Letting the later punches decide would count it.
 - **Should a very long break or stretch of work be asked about?** Neither is. A break of six hours is just unpaid. And if a clock-out and the next clock-in are both missing, the time between counts, as long as it's within `longest_shift`.
-- **Does the clock keep a punch's id when it's edited?** That's assumed. A replacement with a new id and a time after the last run is taken as new work. The old punch is reported as removed, but "Before edits" may miss the hours that were lost.
 
 ## Rules that must always hold
 1. Every minute that I worked is counted once, in one pay category, even across midnight or between stores.
@@ -20,13 +13,17 @@
 6. Only my own records are asked for, shown or saved, and each password only goes to its own service.
 
 ## Other rules that a user would notice
+- The expected hours follow the clock's current punches, since an edit may be a fair correction.
+- The pay categories are regular, overtime and double time. There's no holiday rate.
+- Punches are compared as instants, whatever zone a store is in. Days and weeks follow the one zone in the rules.
 - Seconds are dropped from a punch before it's rounded, and a time that's halfway between two steps goes to the later one.
 - Overtime is worked out from rounded time, over all stores together. Paid breaks count toward it, and travel between stores doesn't.
 - If the clocks show `day_starts_at` twice, the workday begins the first time. If they skip it, it begins when they would have shown it.
 - A break's length is taken before rounding. One that's over the paid limit is wholly unpaid.
 - In a shift with a missing punch, the stretches that have both of their punches still count.
 - After two clock-ins in a row, time counts from the second. After two clock-outs, it counts up to the first.
-- Punches with the same store and time are put in the order that fits the shift so far. Their ids play no part.
+- A clock-in at one store and a clock-out at another are two shifts that each lack a punch, so they're asked about and not counted.
+- Punches with the same store and time are put in the order that fits the shift so far. Their ids and the later punches play no part. So with a clock-in and a clock-out at 13:00 and a clock-out at 17:00, the afternoon is asked about and not counted.
 - The latest shift isn't asked about for lacking a clock-out until it's older than `longest_shift`.
 - A punch that's dated after the run began is asked about, and isn't counted until a run after that time.
 - Time that's clocked counts whether or not it was rostered. A shift that isn't on the roster is asked about, and extra time on one that is rostered isn't.
