@@ -1,0 +1,43 @@
+import ./helpers { moment, punches_of, roster_of, rules_with }
+import ./history { Records, Worker }
+
+// Each run has its time and the punches that it found. They all find the same roster.
+fn report_after(runs: [(Str, Str)], rostered: Str, members: Str = "") -> Text {
+  var kept = History(Worker { clock: "ann", roster: "ann" })
+  for (at, punched) in runs {
+    found = Records {
+      punches: Map.of(punches_of(punched), punch => (punch.id, punch)),
+      roster: Map.of(roster_of(rostered), each => (each.slot.id, each)),
+    }
+
+    kept.add_run(moment(at), found)
+  }
+
+  render(kept, rules_with(members))
+}
+
+const two_days: Str = "Mall 14 09:00 14 17:00 own, Mall 15 09:00 15 17:00 own"
+
+test "a break of over two hours is asked about, not counting its seconds" {
+  punched = "Mall in 14 09:00, Mall break 14 10:30, Mall back 14 15:15, Mall out 14 17:00, "
+    + "Mall in 15 09:00, Mall break 15 12:00, Mall back 15 14:00:59, Mall out 15 17:00"
+  expect report_after([("22 12:00", punched)], two_days) == """
+    Records as of Tue 2026-12-22 12:00
+
+    Expected hours
+      Week of     Regular  Overtime  Double time  Total  Before rounding  Before edits  Questions
+      2026-12-14     9:15      0:00         0:00   9:15             9:15          9:15          1
+
+    Shifts
+      Date            In     Out    Store  Breaks       Roster
+      Mon 2026-12-14  09:00  17:00  Mall   10:30-15:15  09:00-17:00
+      Tue 2026-12-15  09:00  17:00  Mall   12:00-14:00  09:00-17:00
+
+    Questions
+      - Your break at Mall from Mon 2026-12-14 10:30 to 15:15 lasted 4:45. It's unpaid. Are punches missing?
+
+    Edits
+      This is the first run, so there's nothing to compare with.
+
+    """
+}
