@@ -2,13 +2,24 @@ import ./helpers { moment, punches_of, roster_of, rules_with }
 import ./punches { Kind }
 import ./timesheet
 
+fn questions_on(
+  punches: [Punch],
+  planned: [Rostered],
+  now: Moment,
+  given: Rules,
+) -> List<Question> {
+  worked = timesheet.shifts_until(now, punches, given)
+  ask(punches, visits.match_up(worked, planned), planned, now, given)
+}
+
 fn asked(punched: Str, rostered: Str, now: Str = "31 00:00", members: Str = "") -> List<Text> {
-  given = rules_with(members)
-  punches = punches_of(punched)
-  planned = roster_of(rostered)
-  worked = timesheet.shifts_until(moment(now), punches, given)
-  ask(punches, visits.match_up(worked, planned), planned, moment(now), given)
+  questions_on(punches_of(punched), roster_of(rostered), moment(now), rules_with(members))
     .map(question => question.text)
+}
+
+// Returns the times of the questions that have these words.
+fn times_of(words: Str, questions: [Question]) -> List<Moment> {
+  questions.filter(question => question.text.contains(words)).map(question => question.at)
 }
 
 const monday: Str = "A 14 09:00 14 17:00 own"
@@ -237,4 +248,30 @@ test "the rules say how long a shift can be" {
   expect asked("A in 14 09:00", monday, "14 17:00", short).size == 1
   expect asked("A in 14 06:00, A out 14 23:00", monday, members: `"longest_shift": "17:00"`)
     .is_empty()
+}
+
+// Each punch comes about one to three hours after the last, so breaks are often near a limit.
+type Pause = Int where 1 <= it <= 3
+type Slip = Int where -1 <= it <= 1
+type Second = Int where 0 <= it <= 59
+type Presses = List<(Kind, Pause, Slip, Second)> where it.size <= 5
+
+test "every unpaid break over the limit is asked about, and no other time is" (
+  presses: Presses,
+  paid_hours: Pause?,
+) {
+  var punches = List<Punch>(), expected = List<Moment>(), clock = moment("14 09:00")
+  for at, (kind, hours, slip, second) in presses {
+    minutes = 60 * hours + slip
+    clock += 1m * minutes
+    if punches.last() is some(start) and start.kind is :break_start and kind is :break_end {
+      if minutes > 120 and minutes > 60 * (paid_hours else 0) { expected.push(start.at) }
+    }
+
+    punches.push(Punch { id: "{at}", store: "A", kind, at: clock + 1s * second })
+  }
+
+  given =
+    rules_with(if paid_hours is some(hours) { "\"paid_breaks_up_to\": \"{hours}:00\"" } else { "" })
+  expect times_of("Your break", questions_on(punches, [], moment("31 00:00"), given)) == expected
 }
