@@ -2,7 +2,7 @@
 
 ## Open questions about the spec
 - **Should a punch that was entered ahead of time stay in question?** It's asked about until its time comes, and then counts like any other. If an employer fills in clock-outs from the roster, it could be asked about for good.
-- **Should a very long break or stretch of work be asked about?** Neither is. A break of six hours is just unpaid. And if a clock-out and the next clock-in are both missing, the time between counts, as long as it's within `longest_shift`.
+- **Should a very long stretch of work be asked about?** It isn't. If a clock-out and the next clock-in are both missing, the time between counts, as long as it's within `longest_shift`.
 
 ## Rules that must always hold
 1. Every minute that I worked is counted once, in one pay category, even across midnight or between stores.
@@ -19,7 +19,7 @@
 - Seconds are dropped from a punch before it's rounded, and a time that's halfway between two steps goes to the later one.
 - Overtime is worked out from rounded time, over all stores together. Paid breaks count toward it, and travel between stores doesn't.
 - If the clocks show `day_starts_at` twice, the workday begins the first time. If they skip it, it begins when they would have shown it.
-- A break's length is taken before rounding. One that's over the paid limit is wholly unpaid.
+- A break's length is taken without seconds and before rounding, both for the paid limit and for `longest_break`. One that's over the paid limit is wholly unpaid.
 - In a shift with a missing punch, the stretches that have both of their punches still count.
 - After two clock-ins in a row, time counts from the second. After two clock-outs, it counts up to the first.
 - A clock-in at one store and a clock-out at another are two shifts that each lack a punch, so they're asked about and not counted.

@@ -212,6 +212,15 @@ test "a mistake in the setup has its own exit code" {
   })
 }
 
+test "a rule that isn't a length of time is named" {
+  with_services(() => {
+    write_file("rules", `{"time_zone": "UTC", "longest_break": "two hours"}`)
+    result = run_command("rules kept --offline")
+    expect result.exit_code == 2 and result.stdout.is_empty()
+    expect result.stderr.contains(`"longest_break": must be hours and minutes`)
+  })
+}
+
 test "a service that's down gives no report" {
   with_services(() => {
     set_peer(each("clock", "roster"), :status(503))

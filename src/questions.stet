@@ -5,12 +5,14 @@ import ./punches { Punch }
 import ./roster { Rostered }
 import ./rules { Rules }
 import ./shifts { Gap, Stretch }
+import ./timesheet
 import ./visits { Bounds, Visit }
 
 // `at` is the time that the question is about.
 pub data Question { at: Moment, text: Text }
 
-// Returns the questions in order of time.
+// Returns the questions in order of time. Those with the same time stay in the order that they're
+// added here.
 pub fn ask(
   punches: [Punch],
   matched: [Visit],
@@ -42,6 +44,8 @@ pub fn ask(
     if punch.at > now { questions.push(about_future(punch, rules.calendar)) }
   }
 
+  stretches = matched.flat_map(visit => visit.shift.stretches())
+  questions += stretches.filter_map(stretch => about_long_break(stretch, rules))
   questions.sorted_by(question => question.at)
 }
 
@@ -130,6 +134,17 @@ fn about_rostered(rostered: Rostered, clocked: [Bounds], rules: Rules) -> Questi
   if 1m * minutes <= rules.roster_tolerance { return none }
   text = "{planned}, but weren't clocked in for {Length { minutes }} of it. Did you work that time?"
   Question { at: slot.start, text }
+}
+
+// Two short breaks look like one long one if the punches between them are missing.
+fn about_long_break(stretch: Stretch, rules: Rules) -> Question? {
+  minutes = stretch.minutes()
+  if timesheet.is_paid(stretch, rules) or 1m * minutes <= rules.longest_break { return none }
+
+  range = rules.calendar.show_range(stretch.start.at, stretch.end.at)
+  text = "Your break at {stretch.start.store} from {range} lasted {Length { minutes }}. "
+    + "It's unpaid. Are punches missing?"
+  Question { at: stretch.start.at, text }
 }
 
 fn about_future(punch: Punch, calendar: Calendar) -> Question {

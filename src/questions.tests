@@ -1,6 +1,5 @@
 import ./helpers { moment, punches_of, roster_of, rules_with }
 import ./punches { Kind }
-import ./timesheet
 
 fn questions_on(
   punches: [Punch],
@@ -258,6 +257,7 @@ type Presses = List<(Kind, Pause, Slip, Second)> where it.size <= 5
 
 test "every unpaid break over the limit is asked about, and no other time is" (
   presses: Presses,
+  longest_hours: Pause,
   paid_hours: Pause?,
 ) {
   var punches = List<Punch>(), expected = List<Moment>(), clock = moment("14 09:00")
@@ -265,13 +265,23 @@ test "every unpaid break over the limit is asked about, and no other time is" (
     minutes = 60 * hours + slip
     clock += 1m * minutes
     if punches.last() is some(start) and start.kind is :break_start and kind is :break_end {
-      if minutes > 120 and minutes > 60 * (paid_hours else 0) { expected.push(start.at) }
+      if minutes > 60 * max(longest_hours, paid_hours else 0) { expected.push(start.at) }
     }
 
     punches.push(Punch { id: "{at}", store: "A", kind, at: clock + 1s * second })
   }
 
-  given =
-    rules_with(if paid_hours is some(hours) { "\"paid_breaks_up_to\": \"{hours}:00\"" } else { "" })
+  given = Rules {
+    ..rules_with(),
+    longest_break: 1h * longest_hours,
+    paid_breaks_up_to: paid_hours.map(hours => 1h * hours),
+  }
+
   expect times_of("Your break", questions_on(punches, [], moment("31 00:00"), given)) == expected
+}
+
+test "the longest break can be any length of time" {
+  punched = "A in 14 09:00, A break 14 12:00, A back 14 12:01, A out 14 17:00"
+  expect asked(punched, monday, members: `"longest_break": "0:00"`).size == 1
+  expect asked(punched, monday, members: `"longest_break": "99999999999999999:00"`).is_empty()
 }

@@ -41,3 +41,28 @@ test "a break of over two hours is asked about, not counting its seconds" {
 
     """
 }
+
+test "a long break isn't asked about if it's paid, and is measured before rounding" {
+  punched = "Mall in 14 09:00, Mall break 14 11:00, Mall back 14 11:40, "
+    + "Mall break 14 14:00, Mall back 14 14:46, Mall out 14 17:00"
+  members = `"longest_break": "0:30", "paid_breaks_up_to": "0:45", `
+    + `"rounding": {"minutes": 15, "breaks": "nearest"}`
+  expect report_after([("22 12:00", punched)], "Mall 14 09:00 14 17:00 own", members) == """
+    Records as of Tue 2026-12-22 12:00
+
+    Expected hours
+      Week of     Regular  Overtime  Double time  Total  Before rounding  Before edits  Questions
+      2026-12-14     7:15      0:00         0:00   7:15             7:14          7:15          1
+
+    Shifts
+      Date            In     Out    Store  Breaks                           Roster
+      Mon 2026-12-14  09:00  17:00  Mall   11:00-11:40 (paid), 14:00-14:46  09:00-17:00
+
+    Questions
+      - Your break at Mall from Mon 2026-12-14 14:00 to 14:46 lasted 0:46. It's unpaid. Are punches missing?
+
+    Edits
+      This is the first run, so there's nothing to compare with.
+
+    """
+}

@@ -14,6 +14,7 @@ pub data Rules {
   rounding: Rounding,
   paid_breaks_up_to: Duration?,
   longest_shift: Duration,
+  longest_break: Duration,
   roster_tolerance: Duration,
 }
 
@@ -25,6 +26,7 @@ data RulesFile is Json {
   rounding: Rounding = Rounding { minutes: 1 },
   paid_breaks_up_to: Length? = none,
   longest_shift: Length = Length { minutes: 16 * 60 },
+  longest_break: Length = Length { minutes: 2 * 60 },
   roster_tolerance: Length = Length { minutes: 15 },
 } where longest_shift.minutes > 0, "longest_shift must be more than 0:00"
 
@@ -48,6 +50,7 @@ pub fn parse(source: [u8]) -> Rules {
     rounding: file.rounding,
     paid_breaks_up_to: file.paid_breaks_up_to.map(length => 1m * length.minutes),
     longest_shift: 1m * file.longest_shift.minutes,
+    longest_break: 1m * file.longest_break.minutes,
     roster_tolerance: 1m * file.roster_tolerance.minutes,
   }
 }
@@ -59,5 +62,6 @@ spec fn follows(rules: Rules, file: RulesFile) -> Bool {
     and rules.rounding == file.rounding
     and rules.paid_breaks_up_to == file.paid_breaks_up_to.map(length => 1m * length.minutes)
     and rules.longest_shift == 1m * file.longest_shift.minutes
+    and rules.longest_break == 1m * file.longest_break.minutes
     and rules.roster_tolerance == 1m * file.roster_tolerance.minutes
 }

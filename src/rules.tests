@@ -7,6 +7,7 @@ const every_rule: Str = """
     "rounding": \{"minutes": 6, "clock_in": "up", "clock_out": "down", "breaks": "nearest"},
     "paid_breaks_up_to": "0:20",
     "longest_shift": "13:05",
+    "longest_break": "1:10",
     "roster_tolerance": "0:45"
   }
   """
@@ -26,6 +27,7 @@ test "every rule is read as it's written" {
     == Rounding { minutes: 6, clock_in: :up, clock_out: :down, breaks: :nearest }
   expect given.paid_breaks_up_to == 20m
   expect given.longest_shift == 13h + 5m
+  expect given.longest_break == 1h + 10m
   expect given.roster_tolerance == 45m
 }
 
@@ -39,6 +41,7 @@ test "a rule that's left out has the README's default" {
   expect given.paid_breaks_up_to is none
   expect given.roster_tolerance == 15m
   expect given.longest_shift == 16h
+  expect given.longest_break == 2h
   expect parse(`{"time_zone": "UTC", "rounding": {"minutes": 5}}`).rounding
     == Rounding { minutes: 5, clock_in: :nearest, clock_out: :nearest, breaks: :exact }
 }

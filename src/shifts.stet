@@ -1,4 +1,5 @@
 // Pairs punches into shifts and breaks. It knows nothing of the roster.
+import ./calendar { minute_of }
 import ./punches { Kind, Punch, State }
 
 // The punches of one visit to a store, in order. Some may be missing.
@@ -184,6 +185,9 @@ fn next_kind(tied: [Kind], state: State) -> Kind {
 pub data Stretch { start: Punch, end: Punch }
 
 pub fn Stretch.is_break(self) -> Bool { @start.kind is :break_start }
+
+// Its length on the face of the clock, which is without seconds and before rounding.
+pub fn Stretch.minutes(self) -> Int { minute_of(@end.at) - minute_of(@start.at) }
 
 // Returns the parts of the shift that are known. Time beside a missing punch isn't among them.
 pub fn Shift.stretches(self) -> List<Stretch> {

@@ -153,6 +153,6 @@ fn paid_as(punch: Punch, rules: Rules) -> Minute {
 
 // A break's length is taken before rounding, and a long one isn't paid at all.
 pub fn is_paid(stretch: Stretch, rules: Rules) -> Bool {
-  length = 1m * (minute_of(stretch.end.at) - minute_of(stretch.start.at))
+  length = 1m * stretch.minutes()
   not stretch.is_break() or (rules.paid_breaks_up_to is some(limit) and length <= limit)
 }
