@@ -66,3 +66,27 @@ test "a long break isn't asked about if it's paid, and is measured before roundi
 
     """
 }
+
+test "a night on the clock between two rostered shifts is asked about, in the week that it begins" {
+  punched = "Mall in 20 18:00, Mall out 21 10:00"
+  rostered = "Mall 20 18:00 20 22:00 own, Mall 21 06:00 21 10:00 taken"
+  expect report_after([("22 12:00", punched)], rostered) == """
+    Records as of Tue 2026-12-22 12:00
+
+    Expected hours
+      Week of     Regular  Overtime  Double time  Total  Before rounding  Before edits  Questions
+      2026-12-14     6:00      0:00         0:00   6:00             6:00          6:00          1
+      2026-12-21    10:00      0:00         0:00  10:00            10:00         10:00          0
+
+    Shifts
+      Date            In     Out    Store  Breaks  Roster
+      Sun 2026-12-20  18:00  10:00  Mall   -       18:00-22:00, 06:00-10:00 (taken in a swap)
+
+    Questions
+      - You were clocked in at Mall from Sun 2026-12-20 22:00 to Mon 2026-12-21 06:00, between two rostered shifts. It's counted. Are punches missing?
+
+    Edits
+      This is the first run, so there's nothing to compare with.
+
+    """
+}
