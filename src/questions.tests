@@ -1,5 +1,6 @@
 import ./helpers { moment, punches_of, roster_of, rules_with }
 import ./punches { Kind }
+import ./roster { Slot, Standing }
 
 fn questions_on(
   punches: [Punch],
@@ -284,4 +285,83 @@ test "the longest break can be any length of time" {
   punched = "A in 14 09:00, A break 14 12:00, A back 14 12:01, A out 14 17:00"
   expect asked(punched, monday, members: `"longest_break": "0:00"`).size == 1
   expect asked(punched, monday, members: `"longest_break": "99999999999999999:00"`).is_empty()
+}
+
+// Everything here is on the hour, within 16 hours. Rostered shifts have a first hour and a number
+// of hours, and may overlap. Each store has a shift that lasts throughout, but for a few stray
+// punches.
+type Store = mall | quay
+type Hour = Int where 0 <= it <= 15
+type Plans = List<(Store, Hour, Pause, Standing)> where it.size <= 6
+type Strays = List<(Store, Kind, Hour)> where it.size <= 3
+
+fn at_hour(hour: Int) -> Moment { moment("14 18:00") + 1h * hour }
+
+// Returns the end of the unrostered time that begins at this hour, if it has a shift on each side.
+fn end_of_time_off(plans: Plans, store: Store, start: Int) -> Int? {
+  var rostered = Set<Int>()
+  for (place, first, hours, standing) in plans {
+    if place != store or standing is :given | :taking { continue }
+    for hour in first..first + hours { _ = rostered.add(hour) }
+  }
+
+  if not rostered.has(start - 1) or rostered.has(start) { return none }
+  rostered.keys().filter(hour => hour > start).min()
+}
+
+fn is_one_stretch_of_work(punches: [Punch], store: Store, start: Moment, end: Moment) -> Bool {
+  there = punches.filter(punch => punch.store == store.name).sorted_by(punch => punch.at)
+  at = there.find_where(punch => punch.at > start) else return false
+  opening = there.get(at - 1) else return false
+  opening.kind is :clock_in | :break_end
+    and there[at].kind is :break_start | :clock_out
+    and there[at].at >= end
+}
+
+test "all long work between rostered shifts is asked about, and no other work is" (
+  plans: Plans,
+  strays: Strays,
+  longest_hours: Pause,
+) {
+  // A stray punch takes the place of any other at its store and hour, so that none are tied.
+  var taps = Map<(Store, Int), Kind>()
+  for store in Store.all {
+    taps[(store, 0)] = :clock_in
+    taps[(store, 15)] = :clock_out
+  }
+
+  for (store, kind, hour) in strays { taps[(store, hour)] = kind }
+  punches = taps.map((place, kind) => {
+    Punch { id: "{place}", store: place.0.name, kind, at: at_hour(place.1) }
+  })
+
+  var planned = List<Rostered>()
+  for at, (store, first, hours, standing) in plans {
+    slot = Slot {
+      id: "{at}",
+      store: store.name,
+      start: at_hour(first),
+      end: at_hour(first + hours),
+    }
+
+    planned.push(Rostered { slot, standing })
+  }
+
+  given = Rules { ..rules_with(), longest_break: 1h * longest_hours }
+  var expected = List<Text>()
+  for start in 0..16 {
+    for store in Store.all {
+      end = end_of_time_off(plans, store, start) else continue
+      if end - start <= longest_hours { continue }
+      if not is_one_stretch_of_work(punches, store, at_hour(start), at_hour(end)) { continue }
+      expected.push(
+        "You were clocked in at {store.name} from "
+          + "{given.calendar.show_range(at_hour(start), at_hour(end))}, between two rostered shifts. "
+          + "It's counted. Are punches missing?"
+      )
+    }
+  }
+
+  texts = questions_on(punches, planned, moment("31 00:00"), given).map(question => question.text)
+  expect texts.filter(text => text.contains("between two")).sorted() == expected.sorted()
 }
