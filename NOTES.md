@@ -2,7 +2,6 @@
 
 ## Open questions about the spec
 - **Should a punch that was entered ahead of time stay in question?** It's asked about until its time comes, and then counts like any other. If an employer fills in clock-outs from the roster, it could be asked about for good.
-- **Should a very long stretch of work be asked about?** It isn't. If a clock-out and the next clock-in are both missing, the time between counts, as long as it's within `longest_shift`.
 
 ## Rules that must always hold
 1. Every minute that I worked is counted once, in one pay category, even across midnight or between stores.
@@ -26,7 +25,8 @@
 - Punches with the same store and time are put in the order that fits the shift so far. Their ids and the later punches play no part. So with a clock-in and a clock-out at 13:00 and a clock-out at 17:00, the afternoon is asked about and not counted.
 - The latest shift isn't asked about for lacking a clock-out until it's older than `longest_shift`.
 - A punch that's dated after the run began is asked about, and isn't counted until a run after that time.
-- Time that's clocked counts whether or not it was rostered. A shift that isn't on the roster is asked about, and extra time on one that is rostered isn't.
+- Time that's clocked counts whether or not it was rostered. A shift that isn't on the roster is asked about, and extra time before or after one that is rostered isn't.
+- The time between two of your rostered shifts at a store is asked about if none of yours there covers any of it, it's longer than `longest_break`, and it's all within one stretch of work there, from one punch to the next. That goes by exact times, before rounding. The time still counts.
 - Rostered time before a clock-in or after a clock-out is asked about even if the shift lacks another punch, unless the missing one could explain it.
 - Only an approved swap moves a shift, and it moves the whole of it. A rostered shift is only asked about once it's over.
 - A shift has its published times. One that wasn't published for you has those in its swaps, going by approved ones first, and then the earliest and longest.

@@ -46,6 +46,7 @@ pub fn ask(
 
   stretches = matched.flat_map(visit => visit.shift.stretches())
   questions += stretches.filter_map(stretch => about_long_break(stretch, rules))
+  questions += about_times_off(stretches, planned, rules)
   questions.sorted_by(question => question.at)
 }
 
@@ -145,6 +146,24 @@ fn about_long_break(stretch: Stretch, rules: Rules) -> Question? {
   text = "Your break at {stretch.start.store} from {range} lasted {Length { minutes }}. "
     + "It's unpaid. Are punches missing?"
   Question { at: stretch.start.at, text }
+}
+
+// Two shifts look like one long one if the clock-out and clock-in between them are missing. Each
+// store's stretches are in order of time.
+fn about_times_off(stretches: [Stretch], planned: [Rostered], rules: Rules) -> List<Question> {
+  by_store = stretches.group_by(stretch => stretch.start.store)
+  roster.times_off(planned).filter_map(off => {
+    if off.end - off.start <= rules.longest_break { return none }
+
+    there = try by_store.get(off.store)
+    around = try there.get(there.partition_point(stretch => stretch.start.at <= off.start) - 1)
+    if around.is_break() or around.end.at < off.end { return none }
+
+    range = rules.calendar.show_range(off.start, off.end)
+    text = "You were clocked in at {off.store} from {range}, between two rostered shifts. "
+      + "It's counted. Are punches missing?"
+    Question { at: off.start, text }
+  })
 }
 
 fn about_future(punch: Punch, calendar: Calendar) -> Question {

@@ -365,3 +365,18 @@ test "all long work between rostered shifts is asked about, and no other work is
   texts = questions_on(punches, planned, moment("31 00:00"), given).map(question => question.text)
   expect texts.filter(text => text.contains("between two")).sorted() == expected.sorted()
 }
+
+test "time off is only asked about if the punches take in all of it" {
+  split = "A 14 09:00 14 12:00 own, A 14 17:00 14 20:00 own"
+  for (punched, count) in [
+    ("A in 14 12:00, A out 14 17:00", 1),
+    ("A in 14 09:00, A out 14 12:00, A in 14 12:00, A out 14 20:00", 1),
+    ("A in 14 09:00, A break 14 12:00, A back 14 12:00, A out 14 20:00", 1),
+    ("A in 14 12:00:01, A out 14 17:00", 0),
+    ("A in 14 12:00, A out 14 16:59:59", 0),
+    ("A in 14 09:00, A break 14 12:00, A back 14 17:00, A out 14 20:00", 0),
+    ("B in 14 09:00, B out 14 20:00", 0),
+  ] {
+    expect asked(punched, split).count(text => text.contains("between two")) == count
+  }
+}

@@ -90,3 +90,31 @@ test "a night on the clock between two rostered shifts is asked about, in the we
 
     """
 }
+
+test "a short time off, a shift that was given away, or a punched break raises no question" {
+  punched = "Mall in 14 09:00, Mall out 14 17:00, Mall in 15 09:00, Mall out 15 20:00, "
+    + "Mall in 16 09:00, Mall break 16 14:00, Mall back 16 14:30, Mall out 16 20:00"
+  rostered = "Mall 14 09:00 14 12:00 own, Mall 14 14:00 14 17:00 own, "
+    + "Mall 15 09:00 15 12:00 own, Mall 15 17:00 15 20:00 given, "
+    + "Mall 16 09:00 16 12:00 own, Mall 16 17:00 16 20:00 own"
+  expect report_after([("22 12:00", punched)], rostered) == """
+    Records as of Tue 2026-12-22 12:00
+
+    Expected hours
+      Week of     Regular  Overtime  Double time  Total  Before rounding  Before edits  Questions
+      2026-12-14    29:30      0:00         0:00  29:30            29:30         29:30          0
+
+    Shifts
+      Date            In     Out    Store  Breaks       Roster
+      Mon 2026-12-14  09:00  17:00  Mall   -            09:00-12:00, 14:00-17:00
+      Tue 2026-12-15  09:00  20:00  Mall   -            09:00-12:00, 17:00-20:00 (given away in a swap)
+      Wed 2026-12-16  09:00  20:00  Mall   14:00-14:30  09:00-12:00, 17:00-20:00
+
+    Questions
+      None.
+
+    Edits
+      This is the first run, so there's nothing to compare with.
+
+    """
+}

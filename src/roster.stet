@@ -23,6 +23,25 @@ pub table Standing | is_yours: Bool | note: Str {
 pub data Rostered { slot: Slot, standing: Standing }
 pub Rostered is Json
 
+// The time from one of the worker's shifts to their next at that store.
+pub data TimeOff { store: Text, start: Moment, end: Moment }
+
+// Shifts may overlap, so time off only begins when all of the earlier ones have ended.
+pub fn times_off(planned: [Rostered]) -> List<TimeOff> {
+  slots = planned.filter(each => each.standing.is_yours).map(each => each.slot)
+  var found = List<TimeOff>(), last_ends = Map<Text, Moment>()
+  for slot in slots.sorted_by(each => each.start) {
+    edit last_end = last_ends.get_or_insert(slot.store, slot.end)
+    if last_end < slot.start {
+      found.push(TimeOff { store: slot.store, start: last_end, end: slot.start })
+    }
+
+    last_end = max(last_end, slot.end)
+  }
+
+  found
+}
+
 // Lists the shifts that were published for the worker or offered to them.
 pub fn follow_swaps(worker: Str, published: [Slot], swaps: [Swap]) -> List<Rostered> {
   var tallies = Map.of(published, slot => (slot.id, Tally { slot, is_published: true }))
