@@ -343,6 +343,82 @@ test "a clock-out that's entered ahead of time isn't counted" {
   })
 }
 
+test "a clock-out that was entered ahead of time is still asked about once it counts" {
+  with_services(() => {
+    Peers.set_roster("Mall 2027-03-01 08:00 2027-03-01 16:00 own")
+    Peers.set_punches("Mall in 2027-03-01 08:00, Mall out 2027-03-01 16:00")
+    clock_out = "- Mall has a clock-out on Mon 2027-03-01 16:00"
+    for _ in 0..2 {
+      expect section(check_hours(), "Questions")
+        == ["{clock_out}, which is still to come. It isn't counted. Who entered it?"]
+      wait(4h)
+    }
+
+    evening = check_hours()
+    expect section(evening, "Questions")
+      == ["{clock_out}, which was already there on Mon 2027-03-01 09:00. Who entered it?"]
+    expect weeks(evening) == ["2027-03-01 8:00 0:00 0:00 8:00 8:00 8:00 1"]
+  })
+}
+
+// Monday's clock-out was seen five hours early, and Tuesday's just five minutes.
+const early_history: Str = """
+  \{"worker": \{"clock": "ann", "roster": "ann"}, "runs": [
+    \{
+      "at": "2026-12-14T12:00:00Z",
+      "punches": \{
+        "p0": \{"id": "p0", "store": "Mall", "kind": "clock_in", "at": "2026-12-14T09:00:00Z"},
+        "p1": \{"id": "p1", "store": "Mall", "kind": "clock_out", "at": "2026-12-14T17:00:00Z"}
+      },
+      "roster": \{
+        "s1": \{"standing": "own", "slot": \{
+          "id": "s1", "store": "Mall", "start": "2026-12-14T09:00:00Z", "end": "2026-12-14T17:00:00Z"
+        }},
+        "s2": \{"standing": "own", "slot": \{
+          "id": "s2", "store": "Mall", "start": "2026-12-15T09:00:00Z", "end": "2026-12-15T17:00:00Z"
+        }}
+      }
+    },
+    \{"at": "2026-12-14T14:00:00Z", "punches": \{}, "roster": \{}},
+    \{
+      "at": "2026-12-15T16:55:00Z",
+      "punches": \{
+        "q0": \{"id": "q0", "store": "Mall", "kind": "clock_in", "at": "2026-12-15T09:00:00Z"},
+        "q1": \{"id": "q1", "store": "Mall", "kind": "clock_out", "at": "2026-12-15T17:00:00Z"}
+      },
+      "roster": \{}
+    },
+    \{"at": "2026-12-15T18:00:00Z", "punches": \{}, "roster": \{}}
+  ]}
+  """
+
+test "a history that's already saved is enough to tell that a punch came early" {
+  with_services(() => {
+    write_file("rules", `{"time_zone": "UTC"}`)
+    write_file("kept/history.json", early_history)
+    stdout = """
+      Records as of Tue 2026-12-15 18:00
+
+      Expected hours
+        Week of     Regular  Overtime  Double time  Total  Before rounding  Before edits  Questions
+        2026-12-14    16:00      0:00         0:00  16:00            16:00         16:00          1
+
+      Shifts
+        Date            In     Out    Store  Breaks  Roster
+        Mon 2026-12-14  09:00  17:00  Mall   -       09:00-17:00
+        Tue 2026-12-15  09:00  17:00  Mall   -       09:00-17:00
+
+      Questions
+        - Mall has a clock-out on Mon 2026-12-14 17:00, which was already there on Mon 2026-12-14 12:00. Who entered it?
+
+      Edits since the last run, on Tue 2026-12-15 16:55
+        None.
+
+      """
+    expect run_command("rules kept --offline") == CommandResult { exit_code: 0, stdout }
+  })
+}
+
 test "a store's name can't control the terminal" {
   with_services(() => {
     result = check_with_page([record.replace(`"A"`, `"A\u001b[2J\nB"`)])
