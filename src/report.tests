@@ -1,9 +1,12 @@
 import ./helpers { moment, punches_of, roster_of, rules_with }
 import ./history { Records, Worker }
+import ./punches { Kind, Punch }
+
+fn new_history() -> History { History(Worker { clock: "ann", roster: "ann" }) }
 
 // Each run has its time and the punches that it found. They all find the same roster.
 fn report_after(runs: [(Str, Str)], rostered: Str, members: Str = "") -> Text {
-  var kept = History(Worker { clock: "ann", roster: "ann" })
+  var kept = new_history()
   for (at, punched) in runs {
     found = Records {
       punches: Map.of(punches_of(punched), punch => (punch.id, punch)),
@@ -117,4 +120,37 @@ test "a short time off, a shift that was given away, or a punched break raises n
       This is the first run, so there's nothing to compare with.
 
     """
+}
+
+// Each run has a time, and finds a punch of some kind and time, or finds it gone. The times are
+// five minutes apart, and few, so the punch often stays or comes back. The runs' times needn't be
+// in order, since the worker's computer may have had its clock wrong.
+type Tick = Int where 0 <= it <= 3
+type Sightings = List<(Tick, (Kind, Tick)?)> where it.size <= 6
+
+fn at_tick(tick: Tick) -> Moment { moment("14 09:00") + 5m * tick }
+
+test "a punch that any run saw early is asked about for as long as it has that time" (
+  sightings: Sightings,
+) {
+  given = rules_with()
+  var kept = new_history()
+  for done, (now, found) in sightings {
+    var records = Records {}, expected = List<Text>()
+    if found is some((kind, tick)) {
+      records.punches["p"] = Punch { id: "p", store: "A", kind, at: at_tick(tick) }
+      start = "  - A has a {kind.title} on {given.calendar.show(at_tick(tick))}, which"
+      first = sightings[..done].first_where(((then, seen)) => seen?.1 == tick and tick - then > 1)
+      if tick > now {
+        expected.push("{start} is still to come. It isn't counted. Who entered it?")
+      } else if first is some((then, _)) {
+        seen_on = given.calendar.show(at_tick(then))
+        expected.push("{start} was already there on {seen_on}. Who entered it?")
+      }
+    }
+
+    kept.add_run(at_tick(now), records)
+    lines = render(kept, given).lines().map(line => copy line)
+    expect lines.filter(line => line.ends_with("entered it?")) == expected
+  }
 }
