@@ -1,7 +1,7 @@
 # Notes
 
 ## Open questions about the spec
-- **Should a punch that was entered ahead of time stay in question?** It's asked about until its time comes, and then counts like any other. If an employer fills in clock-outs from the roster, it could be asked about for good.
+None.
 
 ## Rules that must always hold
 1. Every minute that I worked is counted once, in one pay category, even across midnight or between stores.
@@ -10,6 +10,7 @@
 4. I'm told about every punch that was changed, removed or backdated since my last run.
 5. Overtime and rounding follow my rules, and rounding never moves a punch by a whole step.
 6. Only my own records are asked for, shown or saved, and each password only goes to its own service.
+7. A punch that any run saw more than five minutes early is asked about for as long as the clock has it at that time, however old the history is.
 
 ## Other rules that a user would notice
 - The expected hours follow the clock's current punches, since an edit may be a fair correction.
@@ -25,6 +26,8 @@
 - Punches with the same store and time are put in the order that fits the shift so far. Their ids and the later punches play no part. So with a clock-in and a clock-out at 13:00 and a clock-out at 17:00, the afternoon is asked about and not counted.
 - The latest shift isn't asked about for lacking a clock-out until it's older than `longest_shift`.
 - A punch that's dated after the run began is asked about, and isn't counted until a run after that time.
+- From then on, it's asked about if a saved run saw its present id and exact time more than five minutes early, whatever its kind and store were. A run's time is when it began, and the first such run to be saved is named.
+- A question counts in the week of the time that it's about. At equal times, those about a long break, work between rostered shifts and an early punch come last, in that order.
 - Time that's clocked counts whether or not it was rostered. A shift that isn't on the roster is asked about, and extra time before or after one that is rostered isn't.
 - The time between two of your rostered shifts at a store is asked about if none of yours there covers any of it, it's longer than `longest_break`, and it's all within one stretch of work there, from one punch to the next. That goes by exact times, before rounding. The time still counts.
 - Rostered time before a clock-in or after a clock-out is asked about even if the shift lacks another punch, unless the missing one could explain it.

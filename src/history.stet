@@ -48,6 +48,46 @@ pub fn History.latest(self) -> Records {
   records
 }
 
+// The time of the first run that saw a punch over five minutes early, by the punch's id and time.
+pub type SeenEarly = Map<(Text, Moment), Moment>
+
+pub fn History.seen_early(self) -> SeenEarly {
+  claim every key: (Text, Moment) { result.get(key) == first_seen_early(@runs, key.0, key.1) }
+
+  var first_runs = SeenEarly(), known = Map<Text, Punch>()
+  for at, run in @runs {
+    invariant every id: Text { known.get(id) == last_seen(@runs[..at], id) }
+    invariant every key: (Text, Moment) {
+      first_runs.get(key) == first_seen_early(@runs[..at], key.0, key.1)
+    }
+
+    changes.apply(edit known, run.punches)
+
+    // An unchanged punch was at least as early for the run before, unless the computer's clock has
+    // been set back since.
+    is_set_back = at > 0 and run.at < @runs[at - 1].at
+    ids = if is_set_back { known.keys() } else { run.punches.keys() }
+    for done, id in ids {
+      invariant every key: (Text, Moment) {
+        runs_read = if ids[..done].has(key.0) { at + 1 } else { at }
+        first_runs.get(key) == first_seen_early(@runs[..runs_read], key.0, key.1)
+      }
+
+      if known.get(id) is some(punch) and punch.at - run.at > 5m {
+        _ = first_runs.get_or_insert((id, punch.at), run.at)
+      }
+    }
+  }
+
+  first_runs
+}
+
+spec fn first_seen_early(runs: [Run], id: Text, time: Moment) -> Moment? {
+  run = runs.last() else return none
+  if first_seen_early(runs[..runs.size - 1], id, time) is some(earlier) { return earlier }
+  if last_seen(runs, id)?.at == time and time - run.at > 5m { run.at } else { none }
+}
+
 pub fn Records.apply(edit self, run: Run) {
   changes.apply(edit @punches, run.punches)
   changes.apply(edit @roster, run.roster)

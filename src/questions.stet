@@ -1,5 +1,6 @@
 // What the worker should ask about, where the records are incomplete or disagree.
 import ./calendar { Calendar, minute_of }
+import ./history { SeenEarly }
 import ./length { Length }
 import ./punches { Punch }
 import ./roster { Rostered }
@@ -15,11 +16,23 @@ pub data Question { at: Moment, text: Text }
 // added here.
 pub fn ask(
   punches: [Punch],
+  seen_early: SeenEarly,
   matched: [Visit],
   planned: [Rostered],
   now: Moment,
   rules: Rules,
 ) -> List<Question> {
+  // A punch that was entered ahead of time is asked about, both before its time and after.
+  claim every punch in punches {
+    if punch.at > now { result.has(about_future(punch, rules.calendar)) }
+  }
+
+  claim every punch in punches {
+    if punch.at <= now and seen_early.get((punch.id, punch.at)) is some(seen) {
+      result.has(about_early(punch, seen, rules.calendar))
+    }
+  }
+
   var questions = about_overlaps(matched, rules.calendar)
   for at, visit in matched {
     may_go_on = at == matched.size - 1 and now - visit.shift.first().at <= rules.longest_shift
@@ -40,13 +53,17 @@ pub fn ask(
     }
   }
 
-  for punch in punches {
-    if punch.at > now { questions.push(about_future(punch, rules.calendar)) }
-  }
+  future = punches.filter(punch => punch.at > now)
+  questions += future.map(punch => about_future(punch, rules.calendar))
 
   stretches = matched.flat_map(visit => visit.shift.stretches())
   questions += stretches.filter_map(stretch => about_long_break(stretch, rules))
   questions += about_times_off(stretches, planned, rules)
+  questions += punches.filter_map(punch => {
+    seen = try seen_early.get((punch.id, punch.at))
+    if punch.at <= now { about_early(punch, seen, rules.calendar) } else { none }
+  })
+
   questions.sorted_by(question => question.at)
 }
 
@@ -169,6 +186,12 @@ fn about_times_off(stretches: [Stretch], planned: [Rostered], rules: Rules) -> L
 fn about_future(punch: Punch, calendar: Calendar) -> Question {
   text = "{punch.store} has a {named(punch, calendar)}, which is still to come. It isn't counted. "
     + "Who entered it?"
+  Question { at: punch.at, text }
+}
+
+fn about_early(punch: Punch, seen: Moment, calendar: Calendar) -> Question {
+  text = "{punch.store} has a {named(punch, calendar)}, which was already there on "
+    + "{calendar.show(seen)}. Who entered it?"
   Question { at: punch.at, text }
 }
 

@@ -9,7 +9,7 @@ fn questions_on(
   given: Rules,
 ) -> List<Question> {
   worked = timesheet.shifts_until(now, punches, given)
-  ask(punches, visits.match_up(worked, planned), planned, now, given)
+  ask(punches, SeenEarly(), visits.match_up(worked, planned), planned, now, given)
 }
 
 fn asked(punched: Str, rostered: Str, now: Str = "31 00:00", members: Str = "") -> List<Text> {

@@ -25,7 +25,7 @@ pub fn render(history: History, rules: Rules) -> Text {
 
   worked = timesheet.shifts_until(now, punches, rules)
   matched = visits.match_up(worked, planned)
-  asked = questions.ask(punches, matched, planned, now, rules)
+  asked = questions.ask(punches, history.seen_early(), matched, planned, now, rules)
   revisions = edits.revisions(history)
   sheets = edits.timesheets(revisions, latest.punches, now, rules)
   [

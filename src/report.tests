@@ -154,3 +154,56 @@ test "a punch that any run saw early is asked about for as long as it has that t
     expect lines.filter(line => line.ends_with("entered it?")) == expected
   }
 }
+
+test "a punch that was seen early, and then given another time, is only an edit" {
+  runs = [
+    ("14 12:00", "Mall in 14 09:00, Mall out 14 17:00"),
+    ("14 19:00", "Mall in 14 09:00, Mall out 14 17:40"),
+  ]
+  expect report_after(runs, "Mall 14 09:00 14 17:00 own") == """
+    Records as of Mon 2026-12-14 19:00
+
+    Expected hours
+      Week of     Regular  Overtime  Double time  Total  Before rounding  Before edits  Questions
+      2026-12-14     8:40      0:00         0:00   8:40             8:40          8:00          0
+
+    Shifts
+      Date            In     Out    Store  Breaks  Roster
+      Mon 2026-12-14  09:00  17:40  Mall   -       09:00-17:00
+
+    Questions
+      None.
+
+    Edits since the last run, on Mon 2026-12-14 12:00
+      - The clock-out at Mall on Mon 2026-12-14 17:00 was changed to a clock-out at Mall on Mon 2026-12-14 17:40. Is that right?
+      - In the week of 2026-12-14, these edits took regular from 8:00 to 8:40.
+
+    """
+}
+
+test "a punch that a run saw early is asked about, even if a run with a later time saw it first" {
+  punched = "Mall in 14 09:00, Mall out 14 17:00"
+  runs = [
+    ("14 18:00", punched),
+    ("14 16:54:59", punched),
+    ("14 12:00", punched),
+    ("14 19:00", punched),
+  ]
+  expect report_after(runs, two_days).contains("already there on Mon 2026-12-14 16:54.")
+}
+
+test "at one time, the other questions come first, then a break, time off and an early punch" {
+  punched = "A in 14 12:00, A out 14 17:00, B break 14 12:00, B back 14 15:00"
+  rostered = "A 14 09:00 14 12:00 own, A 14 17:00 14 20:00 own, C 14 12:00 14 13:00 own"
+  printed = report_after([("14 11:00", "A in 14 12:00"), ("22 12:00", punched)], rostered)
+  at_noon = printed.lines().filter(line => line.contains("2026-12-14 12:00"))
+  expect at_noon.map(line => line.words().list()[1..5].join(" ")) == [
+    "Your shift at A",
+    "B has no clock-in",
+    "Your shift at B",
+    "You were rostered at",
+    "Your break at B",
+    "You were clocked in",
+    "A has a clock-in",
+  ]
+}
