@@ -207,3 +207,31 @@ test "at one time, the other questions come first, then a break, time off and an
     "A has a clock-in",
   ]
 }
+
+test "a break that lacks a punch is shown, even if it's still going on" {
+  punched = "Mall in 14 09:00, Mall break 14 12:00, Mall out 14 17:00, "
+    + "Mall in 15 09:00, Mall back 15 12:30, Mall break 15 15:00, Mall back 15 15:15, "
+    + "Mall out 15 17:00, Mall in 16 09:00, Mall break 16 12:00"
+  rostered = "{two_days}, Mall 16 09:00 16 17:00 own"
+  expect report_after([("16 12:10", punched)], rostered) == """
+    Records as of Wed 2026-12-16 12:10
+
+    Expected hours
+      Week of     Regular  Overtime  Double time  Total  Before rounding  Before edits  Questions
+      2026-12-14    10:15      0:00         0:00  10:15            10:15         10:15          2
+
+    Shifts
+      Date            In     Out    Store  Breaks                Roster
+      Mon 2026-12-14  09:00  17:00  Mall   12:00-?               09:00-17:00
+      Tue 2026-12-15  09:00  17:00  Mall   ?-12:30, 15:00-15:15  09:00-17:00
+      Wed 2026-12-16  09:00  ?      Mall   12:00-?               09:00-17:00
+
+    Questions
+      - Mall has no break end after the break start on Mon 2026-12-14 12:00 and before the clock-out on Mon 2026-12-14 17:00. That time isn't counted. When was it? For reference, the roster had Mon 2026-12-14 09:00 to 17:00.
+      - Mall has no break start after the clock-in on Tue 2026-12-15 09:00 and before the break end on Tue 2026-12-15 12:30. That time isn't counted. When was it? For reference, the roster had Tue 2026-12-15 09:00 to 17:00.
+
+    Edits
+      This is the first run, so there's nothing to compare with.
+
+    """
+}
