@@ -235,3 +235,31 @@ test "a break that lacks a punch is shown, even if it's still going on" {
 
     """
 }
+
+// The punches are an hour apart.
+type Kinds = List<Kind> where it.size <= 8
+
+test "the shifts' rows show every punch, in order and in the place for its kind" (kinds: Kinds) {
+  given = rules_with()
+  var punches = List<Punch>()
+  for hour, kind in kinds {
+    punches.push(Punch { id: "{hour}", store: "A", kind, at: moment("14 09:00") + 1h * hour })
+  }
+
+  var shown = List<(Kind, Text)>()
+  for visit in visits.match_up(shifts.rebuild(punches, 16h), []) {
+    row = shift_row(visit, given)
+    shown.push((:clock_in, row[1]))
+    for each in row[4].split_text(", ") {
+      if each == "-" { continue }
+      (start, some(end)) = each.cut('-') else panic("that isn't a break")
+      expect (start, end) != ("?", "?")
+      shown += [(:break_start, start), (:break_end, end)]
+    }
+
+    shown.push((:clock_out, row[2]))
+  }
+
+  expect shown.filter(((_, time)) => time != "?")
+    == punches.map(punch => (punch.kind, given.calendar.show_time(punch.at)))
+}
