@@ -10,7 +10,7 @@ import ./pay { Category }
 import ./questions { Question }
 import ./rounding { Rounding }
 import ./rules { Rules }
-import ./shifts { Shift }
+import ./shifts { Shift, Stretch }
 import ./timesheet { Timesheet }
 import ./visits { Visit }
 
@@ -79,16 +79,11 @@ fn shifts_table(matched: [Visit], rules: Rules) -> Text {
   unicode.format_table(rows, [])
 }
 
-// A missing clock-in or clock-out is shown as a question mark.
+// A missing punch is shown as a question mark.
 fn shift_row(visit: Visit, rules: Rules) -> List<Text> {
   calendar = rules.calendar
   first = visit.shift.first()
   last = visit.shift.last()
-
-  breaks = visit.shift.stretches().filter(stretch => stretch.is_break()).map(stretch => {
-    note = if timesheet.is_paid(stretch, rules) { " (paid)" } else { "" }
-    "{calendar.show_time(stretch.start.at)}-{calendar.show_time(stretch.end.at)}{note}"
-  })
 
   rostered = visit.rostered.map(each => {
     "{calendar.show_time(each.slot.start)}-{calendar.show_time(each.slot.end)}{each.standing.note}"
@@ -99,9 +94,28 @@ fn shift_row(visit: Visit, rules: Rules) -> List<Text> {
     if first.kind is :clock_in { calendar.show_time(first.at) } else { "?" },
     if last.kind is :clock_out { calendar.show_time(last.at) } else { "?" },
     visit.shift.store(),
-    list_or_dash(breaks),
+    list_or_dash(show_breaks(visit.shift, rules)),
     list_or_dash(rostered),
   ]
+}
+
+fn show_breaks(shift: Shift, rules: Rules) -> List<Text> {
+  var shown = List<Text>()
+  for at, punch in shift.punches {
+    time = rules.calendar.show_time(punch.at)
+    if punch.kind is :break_start {
+      if shift.punches.get(at + 1) is some(end) and end.kind is :break_end {
+        note = if timesheet.is_paid(Stretch { start: punch, end }, rules) { " (paid)" } else { "" }
+        shown.push("{time}-{rules.calendar.show_time(end.at)}{note}")
+      } else {
+        shown.push("{time}-?")
+      }
+    } else if punch.kind is :break_end and shift.punches.get(at - 1)?.kind != :break_start {
+      shown.push("?-{time}")
+    }
+  }
+
+  shown
 }
 
 fn list_or_dash(items: [Text]) -> Text {

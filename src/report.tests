@@ -236,6 +236,12 @@ test "a break that lacks a punch is shown, even if it's still going on" {
     """
 }
 
+test "two starts or two ends in a row are separate breaks, and half a break is never paid" {
+  punched = "A in 14 09:00, A break 14 10:00, A break 14 10:05, A back 14 10:10, A back 14 10:15"
+  expect report_after([("22 12:00", punched)], "", `"paid_breaks_up_to": "0:20"`)
+    .contains("  10:00-?, 10:05-10:10 (paid), ?-10:15  ")
+}
+
 // The punches are an hour apart.
 type Kinds = List<Kind> where it.size <= 8
 
