@@ -212,6 +212,17 @@ test "a mistake in the setup has its own exit code" {
   })
 }
 
+test "an address that isn't https, or a user name with a colon, is named as the mistake" {
+  with_services(() => {
+    service = each("CLOCK", "ROSTER")
+    (name, value, reason) = each(
+      ("{service}_URL", "http://clock.example", "it must be https, unless it's on this machine"),
+      ("{service}_USER", "a:b", "it must be UTF-8, with no colon or control character"),
+    )
+    expect check_hours("{name}={value}") == failed(2, "{name}: {reason}")
+  })
+}
+
 test "a rule that isn't a length of time is named" {
   with_services(() => {
     write_file("rules", `{"time_zone": "UTC", "longest_break": "two hours"}`)
