@@ -2,6 +2,8 @@
 // 2027-03-01 at 09:00 UTC.
 import codec
 import json
+import shlex
+import system
 import tasks
 import server/scenarios {
   Behavior, CommandResult, FakeResponse, PeerRequest, Peers, checkpoint, peer_address, read_file,
@@ -220,6 +222,45 @@ test "an address that isn't https, or a user name with a colon, is named as the 
       ("{service}_USER", "a:b", "it must be UTF-8, with no colon or control character"),
     )
     expect check_hours("{name}={value}") == failed(2, "{name}: {reason}")
+  })
+}
+
+// The message is about this setting, and no other.
+fn is_blamed(name: Str, result: CommandResult) -> Bool {
+  result.exit_code == 2
+    and result.stderr.starts_with("holiday-hours: {name}")
+    and result.stderr.count("_") == 1
+}
+
+test "any user name or password is either tried or named as the mistake" (value: List<u8>) {
+  // No variable can hold a zero byte.
+  text = system.decode_file_name(value.filter(byte => byte != 0))
+  with_services(() => {
+    service = each("clock", "roster")
+    set_peer(service, :status(401))
+    name = "{service.upper_ascii()}_{each("USER", "PASSWORD")}"
+    result = check_hours("{name}={shlex.quote(text)}")
+    expect is_blamed(name, result) or result.stderr.ends_with("password was refused\n")
+  })
+}
+
+test "an address is named as the mistake if it can't be used, and only then" {
+  with_services(() => {
+    name = "{each("CLOCK", "ROSTER")}_URL"
+    scheme = each("https", "http", "ftp")
+    (host, is_local) = each(
+      ("localhost", true),
+      ("127.0.0.2", true),
+      ("[::1]", true),
+      ("localhost.example", false),
+      ("10.0.0.1", false),
+    )
+    path = each("/api", "/api/../v2")
+    is_usable = path == "/api" and (scheme == "https" or (scheme == "http" and is_local))
+
+    // Nothing answers at any of them.
+    result = check_hours("{name}={shlex.quote("{scheme}://{host}:1{path}")}")
+    expect if is_usable { result.exit_code == 3 } else { is_blamed(name, result) }
   })
 }
 
