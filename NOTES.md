@@ -40,3 +40,4 @@ None.
 - If either service fails, there's no report and nothing is saved.
 - A folder holds one worker's history, and is refused for another. A history that can't be read, or has no runs, is never overwritten.
 - Times outside the years 1 to 9998 are refused.
+- A setting that can't be used is named in the message. Each service's settings are checked just before signing in to it, the time clock first.

@@ -1,19 +1,11 @@
 // The roster service.
 import json { Json }
-import settings
-import web
 import ./calendar { Instant }
 import ./roster { Rostered, Slot, Swap, SwapStatus }
 import ./service { Record, Session }
 
 pub fn sign_in() -> Session {
-  url = settings.url("ROSTER_URL") else fail settings.invalid("ROSTER_URL", "it isn't set")
-  user = settings.text("ROSTER_USER") else fail settings.invalid("ROSTER_USER", "it isn't set")
-  auth = web.basic_from_env(user, "ROSTER_PASSWORD", url) catch e {
-    fail settings.invalid("ROSTER_PASSWORD", e.reason)
-  }
-
-  service.sign_in(url, auth)
+  service.sign_in("ROSTER_URL", "ROSTER_USER", "ROSTER_PASSWORD")
 }
 
 data ShiftRecord is Json { id: Text, worker: Text, store: Text, start: Instant, end: Instant }

@@ -1,15 +1,37 @@
 // What the roster and the time clock have in common: signing in, and lists that come in pages.
 import error
 import json { Json }
+import settings
 import web
 
 pub type Session { api: web.Client, pub readonly worker: Text }
 
 data Account is Json { worker: Text }
 
+// Reads the settings that have these names. basic_from_env would refuse a bad address or user name
+// too, but as if the password were at fault, so those are checked first.
+fn client_from(url_name: Literal, user_name: Literal, password_name: Literal) -> web.Client {
+  url = settings.url(url_name) else fail settings.invalid(url_name, "it isn't set")
+  site = web.site(url) catch e { fail settings.invalid(url_name, e.reason) }
+  _ = web.origin_for_secrets(url) catch _ {
+    fail settings.invalid(url_name, "it must be https, unless it's on this machine")
+  }
+
+  user = settings.text(user_name) else fail settings.invalid(user_name, "it isn't set")
+  if user.exact_bytes().utf8() is none or user.bytes.any(byte => byte is ':' | 0..=0x1f | 0x7f) {
+    fail settings.invalid(user_name, "it must be UTF-8, with no colon or control character")
+  }
+
+  auth = web.basic_from_env(user, password_name, url) catch e {
+    fail settings.invalid(password_name, e.reason)
+  }
+
+  web.Client { site, auth, retry: web.Retry { max_attempts: 3 } }
+}
+
 // Asks whose password this is. Every later call names the worker that the service answers with.
-pub fn sign_in(url: Url, auth: web.Auth) -> Session {
-  api = web.Client { site: web.site(url), auth, retry: web.Retry { max_attempts: 3 } }
+pub fn sign_in(url_name: Literal, user_name: Literal, password_name: Literal) -> Session {
+  api = client_from(url_name, user_name, password_name)
   account = api.get_json<Account>("/me") catch e {
     if e.code is "401" | "403" { fail error.other("the user name or password was refused") }
     fail e

@@ -1,20 +1,10 @@
 // The time clock service.
 import json { Json }
-import settings
-import web
 import ./calendar { Instant }
 import ./punches { Kind, Punch }
 import ./service { Record, Session }
 
-pub fn sign_in() -> Session {
-  url = settings.url("CLOCK_URL") else fail settings.invalid("CLOCK_URL", "it isn't set")
-  user = settings.text("CLOCK_USER") else fail settings.invalid("CLOCK_USER", "it isn't set")
-  auth = web.basic_from_env(user, "CLOCK_PASSWORD", url) catch e {
-    fail settings.invalid("CLOCK_PASSWORD", e.reason)
-  }
-
-  service.sign_in(url, auth)
-}
+pub fn sign_in() -> Session { service.sign_in("CLOCK_URL", "CLOCK_USER", "CLOCK_PASSWORD") }
 
 data PunchRecord is Json { id: Text, worker: Text, store: Text, kind: Kind, at: Instant }
 
