@@ -244,6 +244,15 @@ test "any user name or password is either tried or named as the mistake" (value:
   })
 }
 
+test "a user name with a control character or an escaped byte is named as the mistake" {
+  with_services(() => {
+    // The last is valid UTF-8, but it's the character that stands for the byte 0xff in a setting.
+    odd: List<u8> = each([0x7f], [0xff], [0xf4, 0x8f, 0xbb, 0xbf])
+    result = check_hours("CLOCK_USER={shlex.quote(system.decode_file_name(odd))}")
+    expect is_blamed("CLOCK_USER", result)
+  })
+}
+
 test "an address is named as the mistake if it can't be used, and only then" {
   with_services(() => {
     name = "{each("CLOCK", "ROSTER")}_URL"

@@ -18,7 +18,8 @@ fn client_from(url_name: Literal, user_name: Literal, password_name: Literal) ->
   }
 
   user = settings.text(user_name) else fail settings.invalid(user_name, "it isn't set")
-  if user.exact_bytes().utf8() is none or user.bytes.any(byte => byte is ':' | 0..=0x1f | 0x7f) {
+  has_escaped_bytes = user.exact_bytes() != user.bytes
+  if has_escaped_bytes or user.bytes.any(byte => byte is ':' | 0..=0x1f | 0x7f) {
     fail settings.invalid(user_name, "it must be UTF-8, with no colon or control character")
   }
 
