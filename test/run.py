@@ -55,3 +55,21 @@ for edited_weeks in range(4):
     assert sum(line.endswith(" 40:00 16:00 0:00 56:00 56:00 56:00 0") for line in lines) == 1040 - edited_weeks
     clock_in = records["punches"][edited_weeks * 28]
     clock_in["at"] = clock_in["at"].replace("T14", "T15")
+
+# The same years, where each day has a long break, work between two rostered shifts and punches that
+# were already there at the first run.
+for punch in records["punches"]:
+    punch["at"] = punch["at"].replace("T15:00", "T14:00").replace("T18:30", "T21:00")
+records["shifts"] = [
+    {**shift, "id": shift["id"] + start, "start": shift["start"][:11] + start, "end": shift["end"][:11] + end}
+    for shift in records["shifts"]
+    for start, end in [("14:00:00Z", "15:00:00Z"), ("18:00:00Z", "22:30:00Z")]
+]
+report(records, "doubtful")
+saved = pathlib.Path("doubtful/history.json")
+history = json.loads(saved.read_text())
+history["runs"][0]["at"] = "2005-01-01T00:00:00Z"
+saved.write_text(json.dumps(history))
+lines = report(records, "doubtful")
+for words, per_day in [("lasted 3:00", 1), ("between two rostered shifts", 1), ("already there", 4)]:
+    assert sum(words in line for line in lines) == 1040 * 7 * per_day, words
