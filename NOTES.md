@@ -11,6 +11,9 @@ None.
 5. Overtime and rounding follow my rules, and rounding never moves a punch by a whole step.
 6. Only my own records are asked for, shown or saved, and each password only goes to its own service.
 7. A punch that any run saw more than five minutes early is asked about for as long as the clock has it at that time, however old the history is.
+8. With payslips, every expected minute is under exactly one period or under "Not on any payslip", in the same category as in the weekly table.
+9. Every payslip's hours are counted once, in its own period.
+10. Payslips never change the rest of the report or what's saved.
 
 ## Other rules that a user would notice
 - The expected hours follow the clock's current punches, since an edit may be a fair correction.
@@ -27,7 +30,7 @@ None.
 - The latest shift isn't asked about for lacking a clock-out until it's older than `longest_shift`.
 - A punch that's dated after the run began is asked about, and isn't counted until a run after that time.
 - From then on, it's asked about if a saved run saw its present id and exact time more than five minutes early, whatever its kind and store were. A run's time is when it began, and the first such run to be saved is named.
-- A question counts in the week of the time that it's about. At equal times, those about a long break, work between rostered shifts and an early punch come last, in that order.
+- A question counts in the week and the workday of the time that it's about. At equal times, those about a long break, work between rostered shifts and an early punch come last, in that order.
 - Time that's clocked counts whether or not it was rostered. A shift that isn't on the roster is asked about, and extra time before or after one that is rostered isn't.
 - The time between two of your rostered shifts at a store is asked about if none of yours there covers any of it, it's longer than `longest_break`, and it's all within one stretch of work there, from one punch to the next. That goes by exact times, before rounding. The time still counts.
 - Rostered time before a clock-in or after a clock-out is asked about even if the shift lacks another punch, unless the missing one could explain it.
@@ -41,3 +44,8 @@ None.
 - A folder holds one worker's history, and is refused for another. A history that can't be read, or has no runs, is never overwritten.
 - Times outside the years 1 to 9998 are refused.
 - A setting that can't be used is named in the message. Each service's settings are checked just before signing in to it, the time clock first.
+- A payslip's figure needs digits on both sides of a point, and two after a colon. So ".5", "5.", "7:5", a "+", a space, a JSON number and a null are refused.
+- The limit of 10,000 hours is on each figure as it's written, with either sign. Figures go to the nearest minute before they're added together, and their sum has no limit.
+- Two payslips that are exactly alike are both counted.
+- A period is over from the moment that the workday after its last one begins.
+- The payslips are read after the rules, and before the history.
