@@ -1,0 +1,10 @@
+// An amount of time in each pay category.
+
+// The figures are minutes, and may be negative.
+pub data Hours { regular: Int = 0, overtime: Int = 0, double_time: Int = 0 }
+
+pub fn Hours.add(edit self, other: Hours) {
+  @regular += other.regular
+  @overtime += other.overtime
+  @double_time += other.double_time
+}
