@@ -46,6 +46,9 @@ pub fn Calendar.workday(self, minute: Minute) -> Workday {
 // Returns the first date of the pay week that has this moment.
 pub fn Calendar.week_at(self, moment: Moment) -> time.Date { @workday(minute_of(moment)).week }
 
+// Returns the date of the workday that has this moment.
+pub fn Calendar.date_at(self, moment: Moment) -> time.Date { @workday(minute_of(moment)).date }
+
 // On the day of a clock change, the workday begins the first time that the clocks show its hour, or
 // when they would have shown it if they skip it.
 pub fn Calendar.start_of(self, date: time.Date) -> Minute {

@@ -117,18 +117,27 @@ pub fn timesheets(
   var sheet = timesheet_of(punches, now, rules)
   var sheets: List<Timesheet> = [sheet]
   for revision in reverse found {
-    for change in revision.punches {
-      match change {
-        :changed(was, _) | :removed(was) => punches[was.id] = was
-        :backdated(added) => _ = punches.swap_remove(added.id)
-      }
-    }
-
+    undo(revision, edit punches)
     if not revision.punches.is_empty() { sheet = timesheet_of(punches, now, rules) }
     sheets.push(sheet)
   }
 
   sheets.reversed()
+}
+
+// Returns today's punches with every edit undone.
+pub fn undo_all(found: [Revision], take punches: Map<Text, Punch>) -> List<Punch> {
+  for revision in reverse found { undo(revision, edit punches) }
+  punches.values()
+}
+
+fn undo(revision: Revision, edit punches: Map<Text, Punch>) {
+  for change in revision.punches {
+    match change {
+      :changed(was, _) | :removed(was) => punches[was.id] = was
+      :backdated(added) => _ = punches.swap_remove(added.id)
+    }
+  }
 }
 
 fn timesheet_of(punches: Map<Text, Punch>, now: Moment, rules: Rules) -> Timesheet {

@@ -78,6 +78,12 @@ test "the hours before a revision have it and all later ones undone" (sightings:
   }
 }
 
+test "undoing every edit gives each punch as it was first seen" (sightings: Sightings) {
+  seen = sightings.map(punches_at)
+  expect undo_all(revisions(history_of(seen)), seen[seen.size - 1]).sorted_by(punch => punch.id[..])
+    == [unedited("in", seen, 0), unedited("out", seen, 0)].filter_map(punch => punch)
+}
+
 fn edits_on_removing(rostered: Str, noticed: Str) -> Int {
   var kept = new_history()
   planned = Map.of(roster_of(rostered), each => (each.slot.id, each))

@@ -1,7 +1,16 @@
 // An amount of time in each pay category.
+import ./pay { Category }
 
 // The figures are minutes, and may be negative.
 pub data Hours { regular: Int = 0, overtime: Int = 0, double_time: Int = 0 }
+
+pub fn Hours.of(category: Category, minutes: Int) -> Hours {
+  match category {
+    :regular => Hours { regular: minutes }
+    :overtime => Hours { overtime: minutes }
+    :double_time => Hours { double_time: minutes }
+  }
+}
 
 pub fn Hours.add(edit self, other: Hours) {
   @regular += other.regular

@@ -37,8 +37,13 @@ pub fn Timesheet.new(worked: [Shift], rules: Rules) -> Timesheet {
 
   claim pay.follows_rules(result.slices, rules.overtime, rules.calendar)
 
+  add_up(slices_of(worked, rules))
+}
+
+// Returns the expected minutes, each in its workday, week and category.
+pub fn slices_of(worked: [Shift], rules: Rules) -> List<Slice> {
   spans = worked.flat_map(shift => paid_spans(shift, rules))
-  add_up(pay.classify(spans, rules.overtime, rules.calendar))
+  pay.classify(spans, rules.overtime, rules.calendar)
 }
 
 // Lists the weeks that have any hours.
