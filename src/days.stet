@@ -9,6 +9,12 @@ import ./questions { Question }
 // The figures for one workday, or for several together. `before_edits` is in minutes.
 pub data Tally { hours: Hours = Hours {}, before_edits: Int = 0, questions: Int = 0 }
 
+pub fn Tally.add(edit self, other: Tally) {
+  @hours.add(other.hours)
+  @before_edits += other.before_edits
+  @questions += other.questions
+}
+
 pub data Day { date: time.Date, tally: Tally }
 
 // Lists the workdays that have any hours, hours before edits or questions, in order of date.

@@ -17,3 +17,11 @@ pub fn Hours.add(edit self, other: Hours) {
   @overtime += other.overtime
   @double_time += other.double_time
 }
+
+pub fn Hours.less(self, other: Hours) -> Hours {
+  Hours {
+    regular: @regular - other.regular,
+    overtime: @overtime - other.overtime,
+    double_time: @double_time - other.double_time,
+  }
+}

@@ -18,6 +18,12 @@ pub data Payment { period: Period, paid: Hours }
 // The payments are in order of date, and no two of them share a day.
 pub type Payslips { pub readonly payments: List<Payment> }
 
+// Returns the period that has this workday.
+pub fn Payslips.period_of(self, date: time.Date) -> Period? {
+  payment = try @payments.get(@payments.partition_point(payment => payment.period.to < date))
+  if payment.period.from <= date { payment.period } else { none }
+}
+
 data Payslip is Json {
   from: time.Date,
   to: time.Date,
