@@ -12,6 +12,14 @@ pub fn Hours.of(category: Category, minutes: Int) -> Hours {
   }
 }
 
+pub fn Hours.minutes_in(self, category: Category) -> Int {
+  match category {
+    :regular => @regular
+    :overtime => @overtime
+    :double_time => @double_time
+  }
+}
+
 pub fn Hours.add(edit self, other: Hours) {
   @regular += other.regular
   @overtime += other.overtime

@@ -2,11 +2,15 @@
 import printf
 import unicode
 import ./calendar { Calendar }
+import ./comparison { Comparison }
+import ./days
 import ./edit_report
 import ./edits { Revision }
 import ./history { History }
 import ./length { Length }
 import ./pay { Category }
+import ./payslip_report
+import ./payslips { Payslips }
 import ./questions { Question }
 import ./rounding { Rounding }
 import ./rules { Rules }
@@ -15,7 +19,7 @@ import ./timesheet { Timesheet }
 import ./visits { Visit }
 
 // Reports on the records as the last run found them.
-pub fn render(history: History, rules: Rules) -> Text {
+pub fn render(history: History, rules: Rules, slips: Payslips? = none) -> Text {
   require not history.runs.is_empty()
 
   now = history.runs[history.runs.size - 1].at
@@ -27,14 +31,31 @@ pub fn render(history: History, rules: Rules) -> Text {
   matched = visits.match_up(worked, planned)
   asked = questions.ask(punches, history.seen_early(), matched, planned, now, rules)
   revisions = edits.revisions(history)
+  compared = slips.map(given => {
+    unedited = timesheet.shifts_until(now, edits.undo_all(revisions, copy latest.punches), rules)
+    workdays = days.tally(
+      timesheet.slices_of(worked, rules),
+      timesheet.slices_of(unedited, rules),
+      asked,
+      rules.calendar,
+    )
+    comparison.compare(workdays, given)
+  })
+
   sheets = edits.timesheets(revisions, latest.punches, now, rules)
-  [
+  var sections: List<Text> = [
     "Records as of {rules.calendar.show(now)}\n",
     section("Expected hours", weeks_table(worked, sheets[0], asked, rules)),
+  ]
+
+  if compared is some(found) { sections += payslip_sections(found, now, rules.calendar) }
+  sections += [
     section("Shifts", shifts_table(matched, rules)),
     section("Questions", bullets(asked.map(question => question.text))),
     edit_sections(revisions, sheets, rules.calendar),
-  ].join("\n")
+  ]
+
+  sections.join("\n")
 }
 
 fn section(title: Str, body: Str) -> Text {
@@ -69,6 +90,22 @@ fn weeks_table(worked: [Shift], unedited: Timesheet, asked: [Question], rules: R
   }
 
   unicode.format_table(rows, heading.map(title => if title == heading[0] { :left } else { :right }))
+}
+
+fn payslip_sections(compared: Comparison, now: Moment, calendar: Calendar) -> List<Text> {
+  var sections = List<Text>()
+  if not compared.balances.is_empty() {
+    sections.push(section("Hours short", payslip_report.hours_short(compared)))
+  }
+
+  today = calendar.date_at(now)
+  for balance in compared.balances {
+    note = if balance.period.to >= today { " (not over yet)" } else { "" }
+    sections.push(section("Payslip for {balance.period}{note}", payslip_report.payslip(balance)))
+  }
+
+  sections.push(section("Not on any payslip", payslip_report.on_no_payslip(compared.on_no_payslip)))
+  sections
 }
 
 fn shifts_table(matched: [Visit], rules: Rules) -> Text {
