@@ -1,4 +1,4 @@
-// holiday-hours RULES FOLDER [--offline]
+// holiday-hours RULES FOLDER [--offline] [--payslips FILE]
 //
 // CLOCK_URL, CLOCK_USER and CLOCK_PASSWORD say where the time clock is, and how to sign in.
 // ROSTER_URL, ROSTER_USER and ROSTER_PASSWORD do the same for the roster.
@@ -9,6 +9,7 @@ import json
 import settings
 import web
 import ./history { History, Records, Worker, last_seen }
+import ./payslips { Payslips }
 import ./report
 import ./roster_service
 import ./rules
@@ -40,12 +41,15 @@ spec fn extends(updated: History, earlier: History) -> Bool {
 
 // Works out your expected hours from the time clock, and compares them with the roster.
 data Options {
-  rules: cli.File,   // a JSON file with your overtime and rounding rules
-  folder: cli.File,  // where to keep every punch that has been seen
-  offline: Bool,     // report on what the last run saved, without signing in
+  rules: cli.File,      // a JSON file with your overtime and rounding rules
+  folder: cli.File,     // where to keep every punch that has been seen
+  offline: Bool,        // report on what the last run saved, without signing in
+  payslips: cli.File?,  // a JSON file with the hours that you were paid for, to compare
 }
 
-Options is cli.Cli { rules as "RULES", folder as "FOLDER" }
+Options is cli.Cli {
+  rules as "RULES", folder as "FOLDER", payslips as "--payslips FILE"
+}
 
 table Problem | exit_code: u8 {
   bad_setup   | 2
@@ -176,14 +180,21 @@ fn recall(folder: Path) -> History {
     else fail Failure { problem: :no_history, message: "no run has been saved in that folder" }
 }
 
+fn read_payslips(file: Path) -> Payslips {
+  payslips.parse(io.read(file)) catch e {
+    fail Failure { problem: :bad_setup, message: "can't read the payslips: {e}" }
+  }
+}
+
 fn run(options: Options) {
   given = rules.parse(io.read(options.rules.path())) catch e {
     fail Failure { problem: :bad_setup, message: "can't read the rules: {e}" }
   }
 
+  slips = options.payslips.map(file => read_payslips(file.path()))
   folder = options.folder.path()
   seen = if options.offline { recall(folder) } else { update(folder) }
-  io.write_stdout(report.render(seen, given)) catch e {
+  io.write_stdout(report.render(seen, given, slips)) catch e {
     fail Failure { problem: :output_lost, message: "the report is incomplete: {e}" }
   }
 }

@@ -786,6 +786,67 @@ test "the last report can be printed again, with no calls and no change to the h
   })
 }
 
+// ## Payslips
+
+test "payslips add their sections, online or not, and change nothing else that's shown or saved" {
+  with_services(() => {
+    write_file("slips", `[{"from": "2026-12-01", "to": "2026-12-15", "regular": "7.5"}]`)
+    Peers.set_punches(monday)
+    online = run_command("rules kept --payslips slips")
+    saved = read_file("kept/history.json")
+    expect section(online, "Hours short")[1] == "2026-12-01 to 2026-12-15 0:30 0:00 0:00 0:30"
+    expect run_command("--payslips slips --offline rules kept") == online
+    expect read_file("kept/history.json") == saved
+
+    plain = run_command("rules other")
+    expect without_payslips(online.stdout) == plain.stdout
+    expect without_times(read_file("other/history.json")) == without_times(saved)
+  })
+}
+
+fn without_payslips(printed: Str) -> Text {
+  (before, some(rest)) = printed.cut_text("\nHours short\n") else panic("there are no payslips")
+  (_, some(after)) = rest.cut_text("\nShifts\n") else panic("there are no shifts")
+  "{before}\nShifts\n{after}"
+}
+
+// Two runs begin at slightly different times.
+fn without_times(saved: Text?) -> List<Text> {
+  lines = (saved else panic("nothing was saved")).lines().map(line => copy line)
+  lines.filter(line => not line.contains("2027-03-01"))
+}
+
+test "a mistake in the payslips is named, before signing in or saving anything" {
+  with_services(() => {
+    period = `"from": "2026-12-01", "to": "2026-12-15"`
+    (source, reason) = each(
+      (
+        "[\{{period}, \"overtme\": \"1:00\"}]",
+        `"[0]": line 1: overtme isn't allowed here. Did you mean overtime?`,
+      ),
+      (
+        "[\{{period}, \"regular\": \"10000\"}]",
+        `"[0].regular": must be text for under 10,000 hours, such as "37:30" or "7.33", `
+          + "with up to four places",
+      ),
+      ("[\{{period}, \"regular\": 16}]", `"[0].regular": must be a string`),
+      (`[{"from": "2026-12-02", "to": "2026-12-01"}]`, `"[0]": its "to" is before its "from"`),
+      (`[{"from": "2026-12-02"}]`, `"[0].to": is needed`),
+      (
+        "[\{{period}}, \{\"from\": \"2026-12-15\", \"to\": \"2026-12-31\"}]",
+        `the periods "2026-12-01 to 2026-12-15" and "2026-12-15 to 2026-12-31" share a day`,
+      ),
+    )
+    write_file("slips", source)
+    since = checkpoint()
+    command = "rules kept {each("", "--offline")} --payslips"
+    expect run_command("{command} slips") == failed(2, "can't read the payslips: {reason}")
+    expect run_command("{command} nowhere")
+      == failed(2, `can't read the payslips: "nowhere": no such file or folder`)
+    expect since.outgoing_calls("GET").is_empty() and read_file("kept/history.json") is none
+  })
+}
+
 // ## A model of the whole calculation
 
 // Each punch follows the one before by up to 75 minutes, from 18:00 on a Sunday. So they run into a

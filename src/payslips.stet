@@ -30,7 +30,7 @@ data Payslip is Json {
   regular: Figure = Figure { minutes: 0 },
   overtime: Figure = Figure { minutes: 0 },
   double_time: Figure = Figure { minutes: 0 },
-} where from <= to, "has a `to` that's before its `from`"
+} where from <= to, "its \"to\" is before its \"from\""
 
 fn Payslip.period(self) -> Period { Period { from: @from, to: @to } }
 
