@@ -19,10 +19,10 @@ for service in ["CLOCK", "ROSTER"]:
     os.environ[f"{service}_PASSWORD"] = "demo"
 
 
-def report(records, folder):
+def report(records, folder, *options):
     """Returns the report's lines, with each run of spaces shortened to one."""
     pathlib.Path("records.json").write_text(json.dumps(records))
-    command = [os.environ["PROGRAM"], demo / "rules.json", folder]
+    command = [os.environ["PROGRAM"], demo / "rules.json", folder, *options]
     output = subprocess.run(command, check=True, stdout=subprocess.PIPE, text=True).stdout
     return [" ".join(line.split()) for line in output.splitlines()]
 
@@ -38,6 +38,10 @@ lines = report(records, "kept")
 assert "2026-12-14 15:30 2:00 0:00 17:30 17:37 18:30 1" in lines, lines
 assert "2026-12-14T23:05:00" in pathlib.Path("kept/history.json").read_text()
 assert os.stat("kept/history.json").st_mode & 0o077 == 0
+
+lines = report(records, "kept", "--offline", "--payslips", demo / "payslips.json")
+assert "2026-12-01 to 2026-12-15 0:15 0:00 0:00 0:15" in lines, lines
+assert "Expected 10:00 2:00 0:00 12:00 12:00 1" in lines, lines
 
 # Far more than a season: twenty years of daily shifts, from a Monday, with an edit at each run.
 records = {"punches": [], "shifts": [], "swaps": []}
@@ -55,6 +59,16 @@ for edited_weeks in range(4):
     assert sum(line.endswith(" 40:00 16:00 0:00 56:00 56:00 56:00 0") for line in lines) == 1040 - edited_weeks
     clock_in = records["punches"][edited_weeks * 28]
     clock_in["at"] = clock_in["at"].replace("T14", "T15")
+
+# Two payslips for each of those days, newest first. They pay every hour as regular time, and don't
+# know of the four hours that were edited away.
+dates = [str(datetime.date(2005, 1, 3) + datetime.timedelta(days=day)) for day in range(1040 * 7)]
+payslips = [{"from": date, "to": date, "regular": hours} for hours in ["9", "-1:00"] for date in dates]
+pathlib.Path("payslips.json").write_text(json.dumps(payslips[::-1]))
+lines = report(records, "large", "--payslips", "payslips.json")
+assert f"All periods -{1040 * 16}:00 {1040 * 16 - 4}:00 0:00 -4:00" in lines
+assert [line[12:22] for line in lines if line.startswith("Payslip for ")] == dates
+assert lines[lines.index("Not on any payslip") + 1] == "None."
 
 # The same years, where each day has a long break, work between two rostered shifts and punches that
 # were already there at the first run.
