@@ -3,7 +3,7 @@
 import time
 import ./calendar { Calendar }
 import ./hours { Hours }
-import ./pay { Slice }
+import ./pay { Category, Slice }
 import ./questions { Question }
 
 // The figures for one workday, or for several together. `before_edits` is in minutes.
@@ -24,19 +24,56 @@ pub fn tally(
   asked: [Question],
   calendar: Calendar,
 ) -> List<Day> {
+  // No workday is listed twice, and each has its own minutes and no others.
+  claim every at in 1..result.size { result[at - 1].date < result[at].date }
+  claim every slice in expected {
+    any day in result { day.date == slice.date }
+  }
+
+  claim every day in result {
+    every category: Category {
+      day.tally.hours.minutes_in(category) == minutes_on(day.date, category, expected)
+    }
+  }
+
   var tallies = Map<time.Date, Tally>()
-  for slice in expected {
+  for done, slice in expected {
+    invariant has_counted(tallies, expected[..done])
+
     worked = Hours.of(slice.category, slice.span.end - slice.span.start)
     tallies.get_or_insert(slice.date, Tally {}).hours.add(worked)
   }
 
   for slice in unedited {
+    invariant has_counted(tallies, expected)
+
     tallies.get_or_insert(slice.date, Tally {}).before_edits += slice.span.end - slice.span.start
   }
 
   for question in asked {
+    invariant has_counted(tallies, expected)
+
     tallies.get_or_insert(calendar.date_at(question.at), Tally {}).questions += 1
   }
 
   tallies.map((date, tally) => Day { date, tally }).sorted_by(day => day.date)
+}
+
+pub spec fn minutes_on(date: time.Date, category: Category, slices: [Slice]) -> Int {
+  slices.sum(slice => {
+    if slice.date == date and slice.category == category {
+      slice.span.end - slice.span.start
+    } else {
+      0
+    }
+  })
+}
+
+spec fn has_counted(tallies: Map<time.Date, Tally>, slices: [Slice]) -> Bool {
+  (every slice in slices { tallies.has(slice.date) }) and every date: time.Date {
+    every category: Category {
+      (tallies.get(date) else Tally {}).hours.minutes_in(category)
+        == minutes_on(date, category, slices)
+    }
+  }
 }

@@ -37,6 +37,9 @@ pub fn Timesheet.new(worked: [Shift], rules: Rules) -> Timesheet {
 
   claim pay.follows_rules(result.slices, rules.overtime, rules.calendar)
 
+  // So figures by workday, which come from `slices_of`, have the same minutes and categories.
+  claim result.slices == slices_of(worked, rules)
+
   add_up(slices_of(worked, rules))
 }
 
