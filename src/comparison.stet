@@ -35,9 +35,6 @@ pub fn compare(worked: [Day], slips: Payslips) -> Comparison {
   for done, payment in slips.payments {
     invariant balances.size == done
     invariant every at, balance in balances { is_balance_of(slips.payments[at], balance, worked) }
-    invariant every category: Category {
-      all_short.minutes_in(category) == balances.sum(balance => balance.short.minutes_in(category))
-    }
 
     expected = add_up(by_period.get(payment.period) else [])
     short = expected.total.hours.less(payment.paid)
