@@ -188,7 +188,8 @@ fn read_payslips(file: Path) -> Payslips {
 
 fn run(options: Options) {
   // A mistake in the payslips ends the run before it signs in or saves anything.
-  claim before update(_) { options.payslips is none or read_payslips returned _ }
+  claim before fetch() { options.payslips is none or payslips.parse returned _ }
+  claim before save(_, _) { options.payslips is none or payslips.parse returned _ }
 
   given = rules.parse(io.read(options.rules.path())) catch e {
     fail Failure { problem: :bad_setup, message: "can't read the rules: {e}" }

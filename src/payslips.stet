@@ -65,6 +65,8 @@ pub fn parse(source: [u8]) -> Payslips {
       and accounts_for(result.payments, written)
   }
 
+  claim if last json.decode_strict<List<Payslip>> returned written { fails == has_clash(written) }
+
   add_up(json.decode_strict<List<Payslip>>(source))
 }
 
@@ -99,16 +101,20 @@ spec fn written_under(category: Category, slip: Payslip) -> Int {
   }
 }
 
-// The periods differ, but share a day.
-spec fn clash(one: Payslip, other: Payslip) -> Bool {
-  (one.from != other.from or one.to != other.to) and one.from <= other.to and other.from <= one.to
+// Two of the periods differ, but share a day.
+spec fn has_clash(slips: [Payslip]) -> Bool {
+  any one in slips {
+    any other in slips {
+      (one.from != other.from or one.to != other.to)
+        and one.from <= other.to
+        and other.from <= one.to
+    }
+  }
 }
 
 fn add_up(slips: [Payslip]) -> Payslips {
   claim if succeeds { accounts_for(result.payments, slips) }
-  claim fails == any one in slips {
-    any other in slips { clash(one, other) }
-  }
+  claim fails == has_clash(slips)
 
   in_order = slips.sorted_by(slip => slip.from)
   var payments = List<Payment>()
