@@ -15,7 +15,7 @@ pub data Span { start: Minute, end: Minute }
 // Drops the seconds, as the face of a time clock does.
 pub fn minute_of(moment: Moment) -> Minute { moment.seconds().floor_div(60) }
 
-fn moment_of(minute: Minute) -> Moment { Moment.from_seconds(minute * 60) }
+pub fn moment_of(minute: Minute) -> Moment { Moment.from_seconds(minute * 60) }
 
 pub type Weekday = monday | tuesday | wednesday | thursday | friday | saturday | sunday
 pub Weekday is Json
@@ -67,7 +67,7 @@ pub spec fn Calendar.is_week_of(self, week: time.Date, date: time.Date) -> Bool 
     and 0 <= time.epoch_day(date) - time.epoch_day(week) < 7
 }
 
-fn Calendar.week_of(self, date: time.Date) -> time.Date {
+pub fn Calendar.week_of(self, date: time.Date) -> time.Date {
   claim @is_week_of(result, date)
 
   days_into_week = (date.weekday() - 1 - Int(@week_starts_on)).floor_mod(7)

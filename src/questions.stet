@@ -9,8 +9,9 @@ import ./shifts { Gap, Stretch }
 import ./timesheet
 import ./visits { Bounds, Visit }
 
-// `at` is the time that the question is about.
-pub data Question { at: Moment, text: Text }
+// `at` is the time that the question is about. `is_seen_early` marks the question of who entered a
+// punch that a run saw more than five minutes early.
+pub data Question { at: Moment, text: Text, is_seen_early: Bool = false }
 
 // Returns the questions in order of time. Those with the same time stay in the order that they're
 // added here.
@@ -24,7 +25,7 @@ pub fn ask(
 ) -> List<Question> {
   // A punch that was entered ahead of time is asked about, both before its time and after.
   claim every punch in punches {
-    if punch.at > now { result.has(about_future(punch, rules.calendar)) }
+    if punch.at > now { result.has(about_future(punch, seen_early, rules.calendar)) }
   }
 
   claim every punch in punches {
@@ -54,7 +55,7 @@ pub fn ask(
   }
 
   future = punches.filter(punch => punch.at > now)
-  questions += future.map(punch => about_future(punch, rules.calendar))
+  questions += future.map(punch => about_future(punch, seen_early, rules.calendar))
 
   stretches = matched.flat_map(visit => visit.shift.stretches())
   questions += stretches.filter_map(stretch => about_long_break(stretch, rules))
@@ -183,16 +184,16 @@ fn about_times_off(stretches: [Stretch], planned: [Rostered], rules: Rules) -> L
   })
 }
 
-fn about_future(punch: Punch, calendar: Calendar) -> Question {
+fn about_future(punch: Punch, seen_early: SeenEarly, calendar: Calendar) -> Question {
   text = "{punch.store} has a {named(punch, calendar)}, which is still to come. It isn't counted. "
     + "Who entered it?"
-  Question { at: punch.at, text }
+  Question { at: punch.at, text, is_seen_early: seen_early.has((punch.id, punch.at)) }
 }
 
 fn about_early(punch: Punch, seen: Moment, calendar: Calendar) -> Question {
   text = "{punch.store} has a {named(punch, calendar)}, which was already there on "
     + "{calendar.show(seen)}. Who entered it?"
-  Question { at: punch.at, text }
+  Question { at: punch.at, text, is_seen_early: true }
 }
 
 fn named(punch: Punch, calendar: Calendar) -> Text {

@@ -1,5 +1,6 @@
 // Lays out what the command prints.
 import printf
+import time
 import unicode
 import ./calendar { Calendar }
 import ./comparison { Comparison }
@@ -17,9 +18,15 @@ import ./rules { Rules }
 import ./shifts { Shift, Stretch }
 import ./timesheet { Timesheet }
 import ./visits { Visit }
+import ./window { Window }
 
 // Reports on the records as the last run found them.
-pub fn render(history: History, rules: Rules, slips: Payslips? = none) -> Text {
+pub fn render(
+  history: History,
+  rules: Rules,
+  slips: Payslips? = none,
+  since: time.Date? = none,
+) -> Text {
   require not history.runs.is_empty()
 
   now = history.runs[history.runs.size - 1].at
@@ -43,19 +50,26 @@ pub fn render(history: History, rules: Rules, slips: Payslips? = none) -> Text {
   })
 
   sheets = edits.timesheets(revisions, latest.punches, now, rules)
+  shown = Window(since, rules.calendar)
   var sections: List<Text> = [
-    "Records as of {rules.calendar.show(now)}\n",
-    section("Expected hours", weeks_table(worked, sheets[0], asked, rules)),
+    opening(now, shown, rules.calendar),
+    section("Expected hours", weeks_table(worked, sheets[0], asked, shown, rules)),
   ]
 
   if compared is some(found) { sections += payslip_sections(found, now, rules.calendar) }
   sections += [
-    section("Shifts", shifts_table(matched, rules)),
-    section("Questions", bullets(asked.map(question => question.text))),
+    section("Shifts", shifts_table(shown.visits(matched), rules)),
+    section("Questions", bullets(shown.questions(asked).map(question => question.text))),
     edit_sections(revisions, sheets, rules.calendar),
   ]
 
   sections.join("\n")
+}
+
+fn opening(now: Moment, shown: Window, calendar: Calendar) -> Text {
+  var lines = "Records as of {calendar.show(now)}\n"
+  if shown is :since(cutoff) { lines += "Showing the weeks from {cutoff.week}\n" }
+  lines
 }
 
 fn section(title: Str, body: Str) -> Text {
@@ -68,12 +82,19 @@ fn bullets(items: [Text]) -> Text {
   items.map(item => "- {printf.replace_control_chars(item)}\n").join("")
 }
 
-fn weeks_table(worked: [Shift], unedited: Timesheet, asked: [Question], rules: Rules) -> Text {
+fn weeks_table(
+  worked: [Shift],
+  unedited: Timesheet,
+  asked: [Question],
+  shown: Window,
+  rules: Rules,
+) -> Text {
   expected = Timesheet(worked, rules)
   unrounded = Timesheet(worked, Rules { ..rules, rounding: Rounding { minutes: 1 } })
   asked_in = asked.group_by(question => rules.calendar.week_at(question.at))
   weeks = Set.of(expected.weeks() + unrounded.weeks() + unedited.weeks() + asked_in.keys())
     .keys()
+    .filter(week => shown.has_week(week))
     .sorted()
   if weeks.is_empty() { return "" }
 

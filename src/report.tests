@@ -766,3 +766,191 @@ test "the payslips' sections agree with a model, and the rest of the report is u
   expect middle.lines().map(line => line.words().list().join(" ")) == added
   expect not printed.contains(" \n")
 }
+
+// ## Leaving out earlier weeks
+
+fn date_of(text: Str) -> time.Date { time.Date.parse(text) else panic("that isn't a date") }
+
+fn three_weeks_since(date: Str, slips: Payslips? = none) -> Text {
+  punched = "Northgate in 07 09:00, Northgate out 07 17:00, Mall in 09 09:00, Mall in 14 09:00, "
+    + "Mall out 14 17:00, Quay in 17 09:00, Quay out 17 17:00, Mall in 22 09:00"
+  rostered = "Northgate 07 09:00 07 17:00 own, Mall 09 09:00 09 17:00 own, "
+    + "Mall 14 09:00 14 17:00 own, Quay 17 09:00 17 17:00 own, Mall 22 09:00 22 17:00 own"
+  kept = history_after([("28 12:00", punched)], rostered)
+  render(kept, rules_with(`"overtime": {"weekly_after": "12:00"}`), slips, date_of(date))
+}
+
+test "the report begins with the whole week of the date, and its columns fit what's shown" {
+  expect three_weeks_since("2026-12-{each(14..=20)}") == """
+    Records as of Mon 2026-12-28 12:00
+    Showing the weeks from 2026-12-14
+
+    Expected hours
+      Week of     Regular  Overtime  Double time  Total  Before rounding  Before edits  Questions
+      2026-12-14    12:00      4:00         0:00  16:00            16:00         16:00          0
+      2026-12-21     0:00      0:00         0:00   0:00             0:00          0:00          1
+
+    Shifts
+      Date            In     Out    Store  Breaks  Roster
+      Mon 2026-12-14  09:00  17:00  Mall   -       09:00-17:00
+      Thu 2026-12-17  09:00  17:00  Quay   -       09:00-17:00
+      Tue 2026-12-22  09:00  ?      Mall   -       09:00-17:00
+
+    Questions
+      - Mall has no clock-out after the clock-in on Tue 2026-12-22 09:00. That time isn't counted. When was it? For reference, the roster had Tue 2026-12-22 09:00 to 17:00.
+
+    Edits
+      This is the first run, so there's nothing to compare with.
+
+    """
+}
+
+test "a date after all of the records leaves nothing" {
+  expect three_weeks_since("2027-01-01") == """
+    Records as of Mon 2026-12-28 12:00
+    Showing the weeks from 2026-12-28
+
+    Expected hours
+      None.
+
+    Shifts
+      None.
+
+    Questions
+      None.
+
+    Edits
+      This is the first run, so there's nothing to compare with.
+
+    """
+}
+
+test "the payslips' sections stay whole" {
+  slips = payslips.parse(`[{"from": "2026-12-01", "to": "2026-12-15", "regular": "15.5"}]`)
+  expect three_weeks_since("2026-12-21", slips) == """
+    Records as of Mon 2026-12-28 12:00
+    Showing the weeks from 2026-12-21
+
+    Expected hours
+      Week of     Regular  Overtime  Double time  Total  Before rounding  Before edits  Questions
+      2026-12-21     0:00      0:00         0:00   0:00             0:00          0:00          1
+
+    Hours short
+      Period                    Regular  Overtime  Double time  Total
+      2026-12-01 to 2026-12-15     0:30      0:00         0:00   0:30
+      All periods                  0:30      0:00         0:00   0:30
+
+    Payslip for 2026-12-01 to 2026-12-15
+      Day             Regular  Overtime  Double time  Total  Before edits  Questions
+      Mon 2026-12-07     8:00      0:00         0:00   8:00          8:00          0
+      Wed 2026-12-09     0:00      0:00         0:00   0:00          0:00          1
+      Mon 2026-12-14     8:00      0:00         0:00   8:00          8:00          0
+      Expected          16:00      0:00         0:00  16:00         16:00          1
+      Paid              15:30      0:00         0:00  15:30
+      Short              0:30      0:00         0:00   0:30
+
+    Not on any payslip
+      Day             Regular  Overtime  Double time  Total  Before edits  Questions
+      Thu 2026-12-17     4:00      4:00         0:00   8:00          8:00          0
+      Tue 2026-12-22     0:00      0:00         0:00   0:00          0:00          1
+      Expected           4:00      4:00         0:00   8:00          8:00          1
+
+    Shifts
+      Date            In     Out  Store  Breaks  Roster
+      Tue 2026-12-22  09:00  ?    Mall   -       09:00-17:00
+
+    Questions
+      - Mall has no clock-out after the clock-in on Tue 2026-12-22 09:00. That time isn't counted. When was it? For reference, the roster had Tue 2026-12-22 09:00 to 17:00.
+
+    Edits
+      This is the first run, so there's nothing to compare with.
+
+    """
+}
+
+test "the cutoff follows the rules, and a night that reaches it is shown without its question" {
+  punched = "Mall in 12 20:00, Mall out 12 23:00, Northgate in 13 05:10, Northgate out 13 06:00, "
+    + "Quay in 13 07:00, Quay out 13 12:00, Mall in 14 14:00, Mall out 14 18:00"
+  rostered =
+    "Mall 12 20:00 12 23:00 own, Northgate 13 05:10 13 06:00 own, " + "Mall 14 14:00 14 18:00 own"
+  kept = history_after([("21 17:00", punched)], rostered)
+  given = rules_with(`"week_starts_on": "sunday", "day_starts_at": "04:00"`, "America/New_York")
+  expect render(kept, given, since: date_of("2026-12-13")) == """
+    Records as of Mon 2026-12-21 12:00
+    Showing the weeks from 2026-12-13
+
+    Expected hours
+      Week of     Regular  Overtime  Double time  Total  Before rounding  Before edits  Questions
+      2026-12-13     7:00      0:00         0:00   7:00             7:00          7:00          0
+
+    Shifts
+      Date            In     Out    Store  Breaks  Roster
+      Sun 2026-12-13  02:00  07:00  Quay   -       -
+      Mon 2026-12-14  09:00  13:00  Mall   -       09:00-13:00
+
+    Questions
+      None.
+
+    Edits
+      This is the first run, so there's nothing to compare with.
+
+    """
+}
+
+test "a shift or a question at the cutoff is shown, but not a shift that's rounded up to it" {
+  punched = "Mall in 13 18:00, Mall out 13 {each("23:59", "23:59:59.999999")}, Quay in 13 20:00, "
+    + "Quay out 14 00:00, Mall in 20 09:05, Mall out 20 13:00"
+  rostered = "Mall 13 18:00 13 23:59 own, Quay 13 20:00 14 00:00 own, "
+    + "Mall 20 09:05 20 13:00 own, Dock 14 00:00 14 04:00 own"
+  kept = history_after([("21 12:00", punched)], rostered)
+  given = rules_with(`"rounding": {"minutes": 15}`)
+  expect render(kept, given, since: date_of("2026-12-20")) == """
+    Records as of Mon 2026-12-21 12:00
+    Showing the weeks from 2026-12-14
+
+    Expected hours
+      Week of     Regular  Overtime  Double time  Total  Before rounding  Before edits  Questions
+      2026-12-14     4:00      0:00         0:00   4:00             3:55          4:00          1
+
+    Shifts
+      Date            In     Out    Store  Breaks  Roster
+      Sun 2026-12-13  20:00  00:00  Quay   -       20:00-00:00
+      Sun 2026-12-20  09:05  13:00  Mall   -       09:05-13:00
+
+    Questions
+      - You were rostered at Dock for Mon 2026-12-14 00:00 to 04:00, but it has no punches. Nothing is counted. Did you work it?
+
+    Edits
+      This is the first run, so there's nothing to compare with.
+
+    """
+}
+
+test "a punch that was seen early is asked about, even if its week is left out" {
+  punched = "Mall in 14 09:00, Mall out 14 17:00"
+  kept = history_after([("14 12:00", punched), ("22 12:00", punched)], "")
+  expect render(kept, rules_with(), since: date_of("2026-12-21")) == """
+    Records as of Tue 2026-12-22 12:00
+    Showing the weeks from 2026-12-21
+
+    Expected hours
+      None.
+
+    Shifts
+      None.
+
+    Questions
+      - Mall has a clock-out on Mon 2026-12-14 17:00, which was already there on Mon 2026-12-14 12:00. Who entered it?
+
+    Edits since the last run, on Mon 2026-12-14 12:00
+      None.
+
+    """
+}
+
+test "a punch that's still to come in an earlier week is asked about if it's over five minutes off" {
+  (now, is_asked) = each(("14 16:54:59", true), ("14 16:55", false))
+  kept = history_after([(now, "Mall in 14 09:00, Mall out 14 17:00")], "")
+  printed = render(kept, rules_with(), since: date_of("2026-12-21"))
+  expect printed.contains("still to come") == is_asked
+}
