@@ -6,17 +6,19 @@ import ./pay { Category }
 import ./punches { Punch }
 import ./roster { Slot }
 import ./timesheet { Timesheet }
+import ./window { Window }
 
-// Returns a line for each edit, and then one for each week whose hours they changed.
+// Returns a line for each edit, and then one for each shown week whose hours they changed.
 pub fn describe(
   revision: Revision,
   before: Timesheet,
   after: Timesheet,
+  shown: Window,
   calendar: Calendar,
 ) -> List<Text> {
   revision.punches.map(change => about_punch(change, calendar))
     + revision.roster.map(change => about_roster(change, calendar))
-    + about_hours(before, after)
+    + about_hours(before, after, shown)
 }
 
 fn about_punch(change: PunchEdit, calendar: Calendar) -> Text {
@@ -59,8 +61,10 @@ fn place_and_time(slot: Slot, calendar: Calendar) -> Text {
   "{slot.store} for {show_exactly(slot.start, calendar)} to {show_exactly(slot.end, calendar)}"
 }
 
-fn about_hours(before: Timesheet, after: Timesheet) -> List<Text> {
+fn about_hours(before: Timesheet, after: Timesheet, shown: Window) -> List<Text> {
   Set.of(before.weeks() + after.weeks()).keys().sorted().filter_map(week => {
+    if not shown.has_week(week) { return none }
+
     differences = Category.all.filter_map(category => {
       was = Length { minutes: before.minutes_in(week, category) }
       now = Length { minutes: after.minutes_in(week, category) }

@@ -60,7 +60,7 @@ pub fn render(
   sections += [
     section("Shifts", shifts_table(shown.visits(matched), rules)),
     section("Questions", bullets(shown.questions(asked).map(question => question.text))),
-    edit_sections(revisions, sheets, rules.calendar),
+    edit_sections(revisions, sheets, shown, rules.calendar),
   ]
 
   sections.join("\n")
@@ -181,7 +181,12 @@ fn list_or_dash(items: [Text]) -> Text {
 }
 
 // Earlier edits stay in every report, newest first, so that one which was missed isn't lost.
-fn edit_sections(revisions: [Revision], sheets: [Timesheet], calendar: Calendar) -> Text {
+fn edit_sections(
+  revisions: [Revision],
+  sheets: [Timesheet],
+  shown: Window,
+  calendar: Calendar,
+) -> Text {
   if revisions.is_empty() {
     return section("Edits", "This is the first run, so there's nothing to compare with.")
   }
@@ -197,8 +202,9 @@ fn edit_sections(revisions: [Revision], sheets: [Timesheet], calendar: Calendar)
       "Earlier edits, noticed on {calendar.show(revision.noticed)}"
     }
 
-    lines = edit_report.describe(revision, sheets[at], sheets[at + 1], calendar)
-    sections.push(section(title, bullets(lines)))
+    listed = shown.edits(revision, is_latest)
+    lines = edit_report.describe(listed, sheets[at], sheets[at + 1], shown, calendar)
+    if is_latest or not lines.is_empty() { sections.push(section(title, bullets(lines))) }
   }
 
   sections.join("\n")

@@ -4,18 +4,17 @@ import ./punches { Kind, Punch }
 
 fn new_history() -> History { History(Worker { clock: "ann", roster: "ann" }) }
 
+fn records_of(punched: Str, rostered: Str) -> Records {
+  Records {
+    punches: Map.of(punches_of(punched), punch => (punch.id, punch)),
+    roster: Map.of(roster_of(rostered), each => (each.slot.id, each)),
+  }
+}
+
 // Each run has its time and the punches that it found. They all find the same roster.
 fn history_after(runs: [(Str, Str)], rostered: Str) -> History {
   var kept = new_history()
-  for (at, punched) in runs {
-    found = Records {
-      punches: Map.of(punches_of(punched), punch => (punch.id, punch)),
-      roster: Map.of(roster_of(rostered), each => (each.slot.id, each)),
-    }
-
-    kept.add_run(moment(at), found)
-  }
-
+  for (at, punched) in runs { kept.add_run(moment(at), records_of(punched, rostered)) }
   kept
 }
 
@@ -953,4 +952,117 @@ test "a punch that's still to come in an earlier week is asked about if it's ove
   kept = history_after([(now, "Mall in 14 09:00, Mall out 14 17:00")], "")
   printed = render(kept, rules_with(), since: date_of("2026-12-21"))
   expect printed.contains("still to come") == is_asked
+}
+
+test "earlier weeks' edits and their effects are left out, and so is a section with no others" {
+  start = "Mall in 07 09:00, Mall in 08 09:00, Mall out 07"
+  runs: List<(Str, Str)> = [
+    ("15 12:00", "{start} 17:00, Mall in 14 09:00, Mall out 14 17:00, Mall out 08 17:00"),
+    ("16 12:00", "{start} 16:00, Mall in 14 09:00, Mall out 14 17:00, Mall out 08 17:00"),
+    ("17 12:00", "{start} 16:00, Mall in 14 09:00, Mall out 14 16:50"),
+    ("18 12:00", "{start} 16:00, Mall in 14 09:05, Mall out 14 16:50"),
+  ]
+  rostered = "Mall 07 09:00 07 17:00 own, Mall 08 09:00 08 17:00 own, Mall 14 09:00 14 17:00 own"
+  expect render(history_after(runs, rostered), rules_with(), since: date_of("2026-12-14")) == """
+    Records as of Fri 2026-12-18 12:00
+    Showing the weeks from 2026-12-14
+
+    Expected hours
+      Week of     Regular  Overtime  Double time  Total  Before rounding  Before edits  Questions
+      2026-12-14     7:45      0:00         0:00   7:45             7:45          8:00          0
+
+    Shifts
+      Date            In     Out    Store  Breaks  Roster
+      Mon 2026-12-14  09:05  16:50  Mall   -       09:00-17:00
+
+    Questions
+      None.
+
+    Edits since the last run, on Thu 2026-12-17 12:00
+      - The clock-in at Mall on Mon 2026-12-14 09:00 was changed to a clock-in at Mall on Mon 2026-12-14 09:05. Is that right?
+      - In the week of 2026-12-14, these edits took regular from 7:50 to 7:45.
+
+    Earlier edits, noticed on Thu 2026-12-17 12:00
+      - The clock-out at Mall on Mon 2026-12-14 17:00 was changed to a clock-out at Mall on Mon 2026-12-14 16:50. Is that right?
+      - In the week of 2026-12-14, these edits took regular from 8:00 to 7:50.
+
+    """
+}
+
+test "an edit is shown if any of its times, old or new, reaches the cutoff" {
+  before = records_of(
+    "Mall in 13 09:00, Mall out 13 13:00, Quay in 15 09:00, Quay out 15 12:00",
+    "Mall 13 09:00 13 13:00 own, Quay 15 09:00 15 12:00 own, Mall 08 09:00 08 17:00 own, "
+      + "Dock 13 22:00 14 02:00 own",
+  )
+  after = records_of(
+    "Mall in 14 09:00, Mall out 14 13:00, Quay in 12 09:00, Quay out 12 12:00",
+    "Mall 14 09:00 14 13:00 own, Quay 12 09:00 12 12:00 own",
+  )
+  var kept = new_history()
+  kept.add_run(moment("16 12:00"), before)
+  kept.add_run(moment("17 12:00"), after)
+  kept.add_run(moment("18 12:00"), after)
+  expect render(kept, rules_with(), since: date_of("2026-12-14")) == """
+    Records as of Fri 2026-12-18 12:00
+    Showing the weeks from 2026-12-14
+
+    Expected hours
+      Week of     Regular  Overtime  Double time  Total  Before rounding  Before edits  Questions
+      2026-12-14     4:00      0:00         0:00   4:00             4:00          3:00          0
+
+    Shifts
+      Date            In     Out    Store  Breaks  Roster
+      Mon 2026-12-14  09:00  13:00  Mall   -       09:00-13:00
+
+    Questions
+      None.
+
+    Edits since the last run, on Thu 2026-12-17 12:00
+      None.
+
+    Earlier edits, noticed on Thu 2026-12-17 12:00
+      - The clock-in at Mall on Sun 2026-12-13 09:00 was changed to a clock-in at Mall on Mon 2026-12-14 09:00. Is that right?
+      - The clock-out at Mall on Sun 2026-12-13 13:00 was changed to a clock-out at Mall on Mon 2026-12-14 13:00. Is that right?
+      - The clock-in at Quay on Tue 2026-12-15 09:00 was changed to a clock-in at Quay on Sat 2026-12-12 09:00. Is that right?
+      - The clock-out at Quay on Tue 2026-12-15 12:00 was changed to a clock-out at Quay on Sat 2026-12-12 12:00. Is that right?
+      - Your rostered shift at Mall for Sun 2026-12-13 09:00 to 13:00 was moved to Mall for Mon 2026-12-14 09:00 to 13:00. Did you know?
+      - Your rostered shift at Quay for Tue 2026-12-15 09:00 to 12:00 was moved to Quay for Sat 2026-12-12 09:00 to 12:00. Did you know?
+      - Your rostered shift at Dock for Sun 2026-12-13 22:00 to Mon 2026-12-14 02:00 was removed. Did you know?
+      - In the week of 2026-12-14, these edits took regular from 3:00 to 4:00.
+
+    """
+}
+
+fn edits_since(date: Str, kept: History) -> List<Text> {
+  lines = render(kept, rules_with(), since: date_of(date)).lines().map(line => copy line)
+  copy lines[(lines.find_where(line => line.starts_with("Edits")) else panic("it has no edits"))..]
+}
+
+test "an earlier week's punch is reported by the run that finds it edited, and not by the next" {
+  edited = records_of("A in 07 09:30, A out 07 17:00, B in 08 09:00", "")
+  var kept =
+    history_after([("15 12:00", "A in 07 09:00, A out 07 17:00")], "A 07 09:00 07 17:00 own")
+  kept.add_run(moment("16 12:00"), edited)
+  expect edits_since("2026-12-14", kept) == [
+    "Edits since the last run, on Tue 2026-12-15 12:00",
+    "  - The clock-in at A on Mon 2026-12-07 09:00 was changed to a clock-in at A on "
+      + "Mon 2026-12-07 09:30. Is that right?",
+    "  - A clock-in at B on Tue 2026-12-08 09:00 was added afterward. Is it right?",
+  ]
+
+  kept.add_run(moment("17 12:00"), records_of("A in 07 09:30, A out 07 17:00", ""))
+  expect edits_since("2026-12-14", kept) == [
+    "Edits since the last run, on Wed 2026-12-16 12:00",
+    "  - The clock-in at B on Tue 2026-12-08 09:00 was removed. Why?",
+  ]
+}
+
+test "what an edit did to a shown week stays, even if the edit is left out" {
+  edited = "A in 13 22:00, A out 14 06:00"
+  runs = [("15 12:00", "B in 13 22:00, A out 14 06:00"), ("16 12:00", edited), ("17 12:00", edited)]
+  expect edits_since("2026-12-14", history_after(runs, ""))[3..] == [
+    "Earlier edits, noticed on Wed 2026-12-16 12:00",
+    "  - In the week of 2026-12-14, these edits took regular from 0:00 to 6:00.",
+  ]
 }
