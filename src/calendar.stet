@@ -6,6 +6,9 @@ import zone
 // A time that a service may report. It leaves room to work out the dates around it in any zone.
 pub type Instant = Moment where 1 <= time.date(it).year <= 9998, "must be in the years 1 to 9998"
 
+// A workday that the worker may name, with the same room around it.
+pub type WorkDate = time.Date where 1 <= it.year <= 9998, "must be in the years 1 to 9998"
+
 // A time, as the number of minutes since the start of 1970 in UTC.
 pub type Minute = Int
 

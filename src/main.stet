@@ -1,4 +1,4 @@
-// holiday-hours RULES FOLDER [--offline] [--payslips FILE]
+// holiday-hours RULES FOLDER [--offline] [--payslips FILE] [--since DATE]
 //
 // CLOCK_URL, CLOCK_USER and CLOCK_PASSWORD say where the time clock is, and how to sign in.
 // ROSTER_URL, ROSTER_USER and ROSTER_PASSWORD do the same for the roster.
@@ -8,6 +8,7 @@ import io
 import json
 import settings
 import web
+import ./calendar { WorkDate }
 import ./history { History, Records, Worker, last_seen }
 import ./payslips { Payslips }
 import ./report
@@ -45,10 +46,11 @@ data Options {
   folder: cli.File,     // where to keep every punch that has been seen
   offline: Bool,        // report on what the last run saved, without signing in
   payslips: cli.File?,  // a JSON file with the hours that you were paid for, to compare
+  since: WorkDate?,     // begin with the pay week of this workday, such as 2026-12-16
 }
 
 Options is cli.Cli {
-  rules as "RULES", folder as "FOLDER", payslips as "--payslips FILE"
+  rules as "RULES", folder as "FOLDER", payslips as "--payslips FILE", since as "--since DATE"
 }
 
 table Problem | exit_code: u8 {
@@ -198,7 +200,7 @@ fn run(options: Options) {
   slips = options.payslips.map(file => read_payslips(file.path()))
   folder = options.folder.path()
   seen = if options.offline { recall(folder) } else { update(folder) }
-  io.write_stdout(report.render(seen, given, slips)) catch e {
+  io.write_stdout(report.render(seen, given, slips, options.since)) catch e {
     fail Failure { problem: :output_lost, message: "the report is incomplete: {e}" }
   }
 }

@@ -847,6 +847,83 @@ test "a mistake in the payslips is named, before signing in or saving anything" 
   })
 }
 
+// ## Leaving out earlier weeks
+
+test "--since leaves out earlier weeks, online or not, and the same is fetched and saved" {
+  with_services(() => {
+    Peers.set_punches("{monday}, Mall in 21 09:00, Mall out 21 12:00")
+    Peers.set_roster("Mall 14 09:00 14 17:00 taken, Mall 21 09:00 21 12:00 own")
+    start = checkpoint()
+    online = run_command("rules kept --since 2026-12-23")
+    fetched = start.outgoing_calls("").map(call => (call.peer, call.text))
+    saved = read_file("kept/history.json")
+    expect online.stdout.lines()[1] == "Showing the weeks from 2026-12-21"
+    expect weeks(online) == ["2026-12-21 3:00 0:00 0:00 3:00 3:00 3:00 0"]
+    expect run_command("--since 2026-12-23 --offline rules kept") == online
+    expect read_file("kept/history.json") == saved
+
+    later = checkpoint()
+    expect run_command("rules other") == run_command("rules kept --offline")
+    expect later.outgoing_calls("").map(call => (call.peer, call.text)) == fetched
+    expect without_times(read_file("other/history.json")) == without_times(saved)
+  })
+}
+
+test "--since doesn't hide a new cut to a settled week" {
+  with_services(() => {
+    Peers.set_punches(monday)
+    expect run_command("rules kept --since 2027-01-01").exit_code == 0
+
+    Peers.set_punches(shorter_monday)
+    expect section(run_command("rules kept --since 2027-01-01"), "Edits since") == [
+      "- The clock-out at Mall on Mon 2026-12-14 17:00 was changed to a clock-out at Mall on "
+        + "Mon 2026-12-14 16:00. Is that right?",
+    ]
+    expect versions_of("p2") == ["17:00", "16:00"]
+  })
+}
+
+test "a mistake in --since is named, before signing in or saving anything" {
+  with_services(() => {
+    date = each(
+      "2026-02-30",
+      "0000-12-31",
+      "9999-01-01",
+      "2026-2-3",
+      "20261216",
+      "16/12/2026",
+      "+026-12-16",
+      "2026-12-16T00:00:00Z",
+      "' 2026-12-16'",
+      "'2026-12-16 '",
+      "''",
+      "",
+    )
+    start = checkpoint()
+    result = run_command("rules kept {each("", "--offline")} --since {date}")
+    expect result.exit_code == 2 and result.stdout.is_empty()
+    expect result.stderr.lines()[0].contains("--since")
+    expect start.outgoing_calls("GET").is_empty() and read_file("kept/history.json") is none
+  })
+}
+
+test "--since takes the first and last dates of the years 1 to 9998, in the furthest zones" {
+  with_services(() => {
+    zone_name = each("Pacific/Kiritimati", "Etc/GMT+12")
+    write_file("rules", "\{\"time_zone\": \"{zone_name}\", \"week_starts_on\": \"tuesday\"}")
+    Peers.set_punches(monday)
+    plain = check_hours().stdout
+
+    first = run_command("rules kept --offline --since 0001-01-01").stdout
+    (top, some(rest)) = plain.cut('\n') else panic("there's no report")
+    expect first == "{top}\nShowing the weeks from 0000-12-26\n{rest}"
+
+    last = run_command("rules kept --offline --since 9998-12-31")
+    expect last.stdout.lines()[1] == "Showing the weeks from 9998-12-29"
+    expect section(last, "Shifts") == ["None."]
+  })
+}
+
 // ## A model of the whole calculation
 
 // Each punch follows the one before by up to 75 minutes, from 18:00 on a Sunday. So they run into a

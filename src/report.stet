@@ -1,8 +1,7 @@
 // Lays out what the command prints.
 import printf
-import time
 import unicode
-import ./calendar { Calendar }
+import ./calendar { Calendar, WorkDate }
 import ./comparison { Comparison }
 import ./days
 import ./edit_report
@@ -25,7 +24,7 @@ pub fn render(
   history: History,
   rules: Rules,
   slips: Payslips? = none,
-  since: time.Date? = none,
+  since: WorkDate? = none,
 ) -> Text {
   require not history.runs.is_empty()
 

@@ -1,3 +1,4 @@
+import time
 import ./helpers { moment, punches_of, roster_of, rules_with }
 import ./history { Records, Worker }
 import ./punches { Kind, Punch }

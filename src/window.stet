@@ -1,6 +1,6 @@
 // Chooses what the report shows. The figures are worked out from all of the records beforehand.
 import time
-import ./calendar { Calendar, moment_of }
+import ./calendar { Calendar, WorkDate, moment_of }
 import ./edits { PunchEdit, Revision, RosterEdit }
 import ./questions { Question }
 import ./visits { Visit }
@@ -11,7 +11,7 @@ pub data Cutoff { week: time.Date, at: Moment }
 pub type Window = whole | since(Cutoff)
 
 // Begins with the whole pay week that has this workday.
-pub fn Window.new(workday: time.Date?, calendar: Calendar) -> Window {
+pub fn Window.new(workday: WorkDate?, calendar: Calendar) -> Window {
   date = workday else return :whole
   week = calendar.week_of(date)
   :since(Cutoff { week, at: moment_of(calendar.start_of(week)) })
