@@ -1067,3 +1067,75 @@ test "what an edit did to a shown week stays, even if the edit is left out" {
     "  - In the week of 2026-12-14, these edits took regular from 0:00 to 6:00.",
   ]
 }
+
+// ## A model of leaving out earlier weeks
+
+// All of the records are in the small hours of Monday the 21st, when a week begins at 04:00. Each
+// run finds its own punches and rostered shifts, and the first sees those after 01:00 early.
+type Store = mall | quay
+type SmallHour = Int where 1 <= it <= 5
+type FoundPunches = List<(Store, Kind, SmallHour)> where it.size <= 5
+type FoundSlots = List<(Store, SmallHour)> where it.size <= 2
+type Findings = List<(FoundPunches, FoundSlots)> where 1 <= it.size <= 4
+
+fn history_finding(findings: Findings) -> History {
+  var kept = new_history()
+  for run, (punched, slots) in findings {
+    rostered = slots.map(((store, hour)) => "{store} 21 0{hour}:00 21 0{hour + 1}:00 own")
+    var found = records_of("", rostered.join(","))
+    for id, (store, kind, hour) in punched {
+      at = moment("21 0{hour}:00")
+      found.punches["{id}"] = Punch { id: "{id}", store: store.name, kind, at }
+    }
+
+    kept.add_run(moment("{21 + run} 01:00"), found)
+  }
+
+  kept
+}
+
+fn times_in(text: Str) -> List<Text> {
+  words = text.split_in(ascii_set(" -.,")).map(word => copy word)
+  words.filter(word => word.size == 5 and word[2] == ':')
+}
+
+// Goes by the printed words alone. A question's first time is the one that it's about, and a
+// shift's last column isn't from its punches.
+fn is_kept_in_model(line: Str, lines: [Str]) -> Bool {
+  if line.contains("2026-12-14") { return false }
+
+  title = lines[0]
+  times = times_in(if lines[1].find_bytes("Roster") is some(end) { line[..end] } else { line })
+  if title == "Expected hours" or times.is_empty() { return true }
+  if title == "Questions" {
+    return times[0] >= "04:00" or line.ends_with("Who entered it?")
+  }
+
+  if title.starts_with("Edits since") and not line.contains("rostered") { return true }
+  times.any(each => each >= "04:00")
+}
+
+fn squeezed(line: Str) -> Text { line.words().list().join(" ") }
+
+test "leaving out earlier weeks takes just their lines from the report, and changes no others" (
+  findings: Findings,
+) {
+  kept = history_finding(findings)
+  given = rules_with(`"day_starts_at": "04:00", "overtime": {"weekly_after": "1:00"}`)
+  plain = render(kept, given)
+
+  var expected: List<Text> = [plain.lines()[0], "Showing the weeks from 2026-12-21"]
+  for part in plain.split_text("\n\n")[1..] {
+    lines = part.lines()
+    var body = lines[1..].filter(line => is_kept_in_model(line, lines)).map(squeezed)
+    if body.all(line => line.starts_with("Week of ") or line.starts_with("Date ")) {
+      if lines[0].starts_with("Earlier edits") { continue }
+      body = ["None."]
+    }
+
+    expected += ["", lines[0]]
+    expected += body
+  }
+
+  expect render(kept, given, since: date_of("2026-12-24")).lines().map(squeezed) == expected
+}
