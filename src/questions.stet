@@ -34,6 +34,13 @@ pub fn ask(
     }
   }
 
+  // If a run saw it early, its question is marked, so that --since can't leave it out.
+  claim every punch in punches {
+    if seen_early.has((punch.id, punch.at)) {
+      any question in result { question.at == punch.at and question.is_seen_early }
+    }
+  }
+
   var questions = about_overlaps(matched, rules.calendar)
   for at, visit in matched {
     may_go_on = at == matched.size - 1 and now - visit.shift.first().at <= rules.longest_shift

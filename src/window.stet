@@ -12,12 +12,20 @@ pub type Window = whole | since(Cutoff)
 
 // Begins with the whole pay week that has this workday.
 pub fn Window.new(workday: WorkDate?, calendar: Calendar) -> Window {
+  claim (result is :whole) == (workday is none)
+  claim if workday is some(given) and result is :since(cutoff) {
+    calendar.is_week_of(cutoff.week, given)
+      and cutoff.at.micros() == calendar.start_of(cutoff.week) * 60_000_000
+  }
+
   date = workday else return :whole
   week = calendar.week_of(date)
   :since(Cutoff { week, at: moment_of(calendar.start_of(week)) })
 }
 
 pub fn Window.has_week(self, week: time.Date) -> Bool {
+  claim result != (self is :since(first) and week < first.week)
+
   :since(cutoff) = self else return true
   week >= cutoff.week
 }
@@ -27,18 +35,33 @@ fn Window.has_time(self, moment: Moment) -> Bool {
   moment >= cutoff.at
 }
 
+spec fn Window.begins_after(self, moment: Moment) -> Bool {
+  self is :since(cutoff) and moment < cutoff.at
+}
+
 pub fn Window.visits(self, matched: [Visit]) -> List<Visit> {
+  claim result == matched.filter(visit => not @begins_after(visit.shift.last().at))
+
   matched.filter(visit => @has_time(visit.shift.last().at))
 }
 
 // A punch that was seen early is asked about however old it is (rule 7 in NOTES.md).
 pub fn Window.questions(self, asked: [Question]) -> List<Question> {
+  claim result == asked.filter(question => question.is_seen_early or not @begins_after(question.at))
+
   asked.filter(question => question.is_seen_early or @has_time(question.at))
 }
 
 // Every punch that was edited since the last run is reported (rule 4 in NOTES.md). Otherwise a cut
 // to a settled week would never be seen by someone who always leaves those weeks out.
 pub fn Window.edits(self, revision: Revision, is_latest: Bool) -> Revision {
+  claim if is_latest or self is :whole { result.punches == revision.punches }
+  claim if not is_latest {
+    result.punches == revision.punches.filter(change => not @is_old_punch_edit(change))
+  }
+
+  claim result.roster == revision.roster.filter(change => not @is_old_roster_edit(change))
+
   Revision {
     ..revision,
     punches: revision.punches.filter(change => is_latest or @has_punch_edit(change)),
@@ -55,4 +78,17 @@ fn Window.has_punch_edit(self, change: PunchEdit) -> Bool {
 
 fn Window.has_roster_edit(self, change: RosterEdit) -> Bool {
   @has_time(change.was.slot.end) or (change.now is some(now) and @has_time(now.slot.end))
+}
+
+spec fn Window.is_old_punch_edit(self, change: PunchEdit) -> Bool {
+  (if change is :changed(was, _) | :removed(was) { @begins_after(was.at) })
+    and if change is :changed(_, now) | :backdated(now) { @begins_after(now.at) }
+}
+
+spec fn Window.is_old_roster_edit(self, change: RosterEdit) -> Bool {
+  @begins_after(change.was.slot.start)
+    and @begins_after(change.was.slot.end)
+    and if change.now is some(now) {
+      @begins_after(now.slot.start) and @begins_after(now.slot.end)
+    }
 }
