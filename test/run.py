@@ -43,6 +43,13 @@ lines = report(records, "kept", "--offline", "--payslips", demo / "payslips.json
 assert "2026-12-01 to 2026-12-15 0:15 0:00 0:00 0:15" in lines, lines
 assert "Expected 10:00 2:00 0:00 12:00 12:00 1" in lines, lines
 
+lines = report(records, "kept", "--offline", "--since", "2026-12-23")
+assert lines[1] == "Showing the weeks from 2026-12-21", lines
+assert [line for line in lines if "2026-12-14" in line] == [
+    "- The clock-out at Mall on Mon 2026-12-14 18:05 was changed to a clock-out at Mall on "
+    "Mon 2026-12-14 17:00. Is that right?"
+], lines
+
 # Far more than a season: twenty years of daily shifts, from a Monday, with an edit at each run.
 records = {"punches": [], "shifts": [], "swaps": []}
 for day in range(1040 * 7):
@@ -69,6 +76,12 @@ lines = report(records, "large", "--payslips", "payslips.json")
 assert f"All periods -{1040 * 16}:00 {1040 * 16 - 4}:00 0:00 -4:00" in lines
 assert [line[12:22] for line in lines if line.startswith("Payslip for ")] == dates
 assert lines[lines.index("Not on any payslip") + 1] == "None."
+
+# The last ten of those years. Of the four edits, only the one that the last run found is shown.
+recent = report(records, "large", "--offline", "--payslips", "payslips.json", "--since", dates[520 * 7 + 6])
+assert recent[5 : recent.index("Shifts")] == lines[4 + 520 : lines.index("Shifts")]
+assert [line[4:14] for line in recent[recent.index("Shifts") + 2 : recent.index("Questions") - 1]] == dates[520 * 7 :]
+assert sum("was changed" in line for line in recent) == 1
 
 # The same years, where each day has a long break, work between two rostered shifts and punches that
 # were already there at the first run.
