@@ -214,6 +214,26 @@ test "a mistake in the setup has its own exit code" {
   })
 }
 
+test "an option that's given twice is named, before signing in or saving anything" {
+  with_services(() => {
+    write_file("a.json", `[{"from": "2026-12-14", "to": "2026-12-19", "regular": "7"}]`)
+    write_file("b.json", `[{"from": "2026-12-14", "to": "2026-12-19", "regular": "1"}]`)
+    Peers.set_punches(monday)
+    (name, command) = each(
+      ("--payslips", "rules kept --payslips a.json --payslips b.json"),
+      ("--payslips", "rules kept --offline --payslips a.json --payslips b.json"),
+      ("--payslips", "--payslips=a.json rules kept --payslips a.json"),
+      ("--since", "rules kept --since 2026-12-14 --since=2026-12-21"),
+      ("--offline", "--offline rules kept --offline"),
+    )
+    start = checkpoint()
+    result = run_command(command)
+    expect result.exit_code == 2 and result.stdout.is_empty()
+    expect result.stderr.lines()[0].contains("{name} was given twice")
+    expect start.outgoing_calls("GET").is_empty() and read_file("kept/history.json") is none
+  })
+}
+
 test "an address that isn't https, or a user name with a colon, is named as the mistake" {
   with_services(() => {
     service = each("CLOCK", "ROSTER")
