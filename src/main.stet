@@ -205,8 +205,21 @@ fn run(options: Options) {
   }
 }
 
+fn read_options() -> Options {
+  options = cli.read<Options>("holiday-hours", reject_repeats: true)
+
+  // That only covers the options that take a value. Whatever follows "--" is an operand.
+  args = Env.args()
+  end = args.find_where(arg => arg == "--") else args.size
+  if args[..end].count(arg => arg == "--offline") > 1 {
+    fail cli.invalid("holiday-hours", "--offline was given twice")
+  }
+
+  options
+}
+
 fn main() -> u8 {
-  options = cli.read<Options>("holiday-hours") catch e { return cli.report(e) }
+  options = read_options() catch e { return cli.report(e) }
   run(options) catch failure {
     return io.report(failure.problem.exit_code, "holiday-hours: {failure.message}")
   }

@@ -234,6 +234,13 @@ test "an option that's given twice is named, before signing in or saving anythin
   })
 }
 
+test "a folder that's named like an option isn't a second use of it" {
+  with_services(() => {
+    online = run_command("-- rules --offline")
+    expect online.exit_code == 0 and run_command("--offline -- rules --offline") == online
+  })
+}
+
 test "an address that isn't https, or a user name with a colon, is named as the mistake" {
   with_services(() => {
     service = each("CLOCK", "ROSTER")
