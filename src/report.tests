@@ -212,6 +212,27 @@ test "at one time, the other questions come first, then a break, time off and an
   ]
 }
 
+test "the last shift's missing clock-out is asked about, even if the last run was that night" {
+  expect report_after([("14 23:30", "Mall in 14 09:00")], "Mall 14 09:00 14 17:00 own") == """
+    Records as of Mon 2026-12-14 23:30
+
+    Expected hours
+      Week of     Regular  Overtime  Double time  Total  Before rounding  Before edits  Questions
+      2026-12-14     0:00      0:00         0:00   0:00             0:00          0:00          1
+
+    Shifts
+      Date            In     Out  Store  Breaks  Roster
+      Mon 2026-12-14  09:00  ?    Mall   -       09:00-17:00
+
+    Questions
+      - Mall has no clock-out after the clock-in on Mon 2026-12-14 09:00. That time isn't counted. Were you still at work on Mon 2026-12-14 23:30? For reference, the roster had Mon 2026-12-14 09:00 to 17:00.
+
+    Edits
+      This is the first run, so there's nothing to compare with.
+
+    """
+}
+
 test "a break that lacks a punch is shown, even if it's still going on" {
   punched = "Mall in 14 09:00, Mall break 14 12:00, Mall out 14 17:00, "
     + "Mall in 15 09:00, Mall back 15 12:30, Mall break 15 15:00, Mall back 15 15:15, "
