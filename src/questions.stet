@@ -23,6 +23,13 @@ pub fn ask(
   now: Moment,
   rules: Rules,
 ) -> List<Question> {
+  // Every missing punch gets a question, whatever the time is.
+  claim every visit in matched {
+    every gap in visit.shift.gaps() {
+      any question in result { asks_for(question, gap, visit) }
+    }
+  }
+
   // A punch that was entered ahead of time is asked about, both before its time and after.
   claim every punch in punches {
     if punch.at > now { result.has(about_future(punch, seen_early, rules.calendar)) }
@@ -73,6 +80,12 @@ pub fn ask(
   })
 
   questions.sorted_by(question => question.at)
+}
+
+// It names the store and what's missing, and is dated by the punch before the gap, if there's one.
+spec fn asks_for(question: Question, gap: Gap, visit: Visit) -> Bool {
+  question.text.starts_with("{visit.shift.store()} has no {gap.missing} ")
+    and question.at == (gap.after else visit.shift.first()).at
 }
 
 // Whether the store's next punch would have been part of this shift, but for its length.
