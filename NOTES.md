@@ -5,7 +5,7 @@
 
 ## Rules that must always hold
 1. Every minute that I worked is counted once, in one pay category, even across midnight or between stores.
-2. Time only counts if it lies between two of my punches. A missing punch becomes a question, and is never filled in from the roster.
+2. Time only counts if it lies between two of my punches. Every missing punch gets a question, and is never filled in from the roster.
 3. A punch that I've seen is never lost, whatever the server does later, and even if a run fails.
 4. I'm told about every punch that was changed, removed or backdated since my last run.
 5. Overtime and rounding follow my rules, and rounding never moves a punch by a whole step.
@@ -29,8 +29,8 @@
 - After two clock-ins in a row, time counts from the second. After two clock-outs, it counts up to the first.
 - A clock-in at one store and a clock-out at another are two shifts that each lack a punch, so they're asked about and not counted.
 - Punches with the same store and time are put in the order that fits the shift so far. Their ids and the later punches play no part. So with a clock-in and a clock-out at 13:00 and a clock-out at 17:00, the afternoon is asked about and not counted.
-- The latest shift isn't asked about for lacking a clock-out until it's older than `longest_shift`.
-- A punch that's dated after the run began is asked about, and isn't counted until a run after that time.
+- The latest shift is the one that began last, at any store. Until it's older than `longest_shift`, the question about its missing clock-out asks "Were you still at work on" the time in "Records as of", in place of "When was it?". So does one that stops at a break start.
+- A punch that's dated after the run began is asked about, and isn't counted until a run after that time. Its shift lacks it meanwhile, and that's asked about too.
 - From then on, it's asked about if a saved run saw its present id and exact time more than five minutes early, whatever its kind and store were. A run's time is when it began, and the first such run to be saved is named.
 - A question counts in the week and the workday of the time that it's about. At equal times, those about a long break, work between rostered shifts and an early punch come last, in that order.
 - Time that's clocked counts whether or not it was rostered. A shift that isn't on the roster is asked about, and extra time before or after one that is rostered isn't.

@@ -427,7 +427,7 @@ test "the roster never fills in a missing punch" {
 test "a clock-out that's entered ahead of time isn't counted" {
   with_services(() => {
     Peers.set_punches("Mall in 2027-03-01 08:00, Mall out 2027-03-01 16:00")
-    expect weeks(check_hours()) == ["2027-03-01 0:00 0:00 0:00 0:00 0:00 0:00 1"]
+    expect weeks(check_hours()) == ["2027-03-01 0:00 0:00 0:00 0:00 0:00 0:00 2"]
   })
 }
 
@@ -436,9 +436,13 @@ test "a clock-out that was entered ahead of time is still asked about once it co
     Peers.set_roster("Mall 2027-03-01 08:00 2027-03-01 16:00 own")
     Peers.set_punches("Mall in 2027-03-01 08:00, Mall out 2027-03-01 16:00")
     clock_out = "- Mall has a clock-out on Mon 2027-03-01 16:00"
-    for _ in 0..2 {
-      expect section(check_hours(), "Questions")
-        == ["{clock_out}, which is still to come. It isn't counted. Who entered it?"]
+    for now in ["09:00", "13:00"] {
+      expect section(check_hours(), "Questions") == [
+        "- Mall has no clock-out after the clock-in on Mon 2027-03-01 08:00. That time isn't "
+          + "counted. Were you still at work on Mon 2027-03-01 {now}? For reference, the roster had "
+          + "Mon 2027-03-01 08:00 to 16:00.",
+        "{clock_out}, which is still to come. It isn't counted. Who entered it?",
+      ]
       wait(4h)
     }
 

@@ -24,11 +24,7 @@ pub fn ask(
   rules: Rules,
 ) -> List<Question> {
   // Every missing punch gets a question, whatever the time is.
-  claim every visit in matched {
-    every gap in visit.shift.gaps() {
-      any question in result { asks_for(question, gap, visit) }
-    }
-  }
+  claim every visit in matched { asks_for_all(result, visit.shift.gaps(), visit) }
 
   // A punch that was entered ahead of time is asked about, both before its time and after.
   claim every punch in punches {
@@ -50,11 +46,17 @@ pub fn ask(
 
   var questions = about_overlaps(matched, rules.calendar)
   for at, visit in matched {
+    invariant every done in matched[..at] { asks_for_all(questions, done.shift.gaps(), done) }
+
     may_go_on = at == matched.size - 1 and now - visit.shift.first().at <= rules.longest_shift
-    for gap in visit.shift.gaps() {
-      if may_go_on and gap.before is none { continue }
+    gaps = visit.shift.gaps()
+    for next, gap in gaps {
+      invariant every done in matched[..at] { asks_for_all(questions, done.shift.gaps(), done) }
+      invariant asks_for_all(questions, gaps[..next], visit)
+
+      open_at: Moment? = if may_go_on and gap.before is none { now } else { none }
       is_too_long = gap.before is none and is_cut_off(visit, matched[at + 1..])
-      questions.push(about_gap(gap, visit, is_too_long, rules.calendar))
+      questions.push(about_gap(gap, visit, open_at, is_too_long, rules.calendar))
     }
 
     if about_unrostered(visit, rules.calendar) is some(question) { questions.push(question) }
@@ -62,6 +64,8 @@ pub fn ask(
 
   clocked = bounds_by_slot(matched)
   for each in planned {
+    invariant every visit in matched { asks_for_all(questions, visit.shift.gaps(), visit) }
+
     if not each.standing.is_yours or each.slot.end > now { continue }
     if about_rostered(each, clocked.get(each.slot.id) else [], rules) is some(question) {
       questions.push(question)
@@ -82,6 +86,12 @@ pub fn ask(
   questions.sorted_by(question => question.at)
 }
 
+spec fn asks_for_all(questions: [Question], gaps: [Gap], visit: Visit) -> Bool {
+  every gap in gaps {
+    any question in questions { asks_for(question, gap, visit) }
+  }
+}
+
 // It names the store and what's missing, and is dated by the punch before the gap, if there's one.
 spec fn asks_for(question: Question, gap: Gap, visit: Visit) -> Bool {
   question.text.starts_with("{visit.shift.store()} has no {gap.missing} ")
@@ -94,13 +104,28 @@ fn is_cut_off(visit: Visit, later: [Visit]) -> Bool {
   next.shift.first().kind is not :clock_in
 }
 
-fn about_gap(gap: Gap, visit: Visit, is_too_long: Bool, calendar: Calendar) -> Question {
+// `open_at` is the time of the records, if the missing punch may not have been due by then.
+fn about_gap(
+  gap: Gap,
+  visit: Visit,
+  open_at: Moment?,
+  is_too_long: Bool,
+  calendar: Calendar,
+) -> Question {
+  claim asks_for(result, gap, visit)
+
   var bounds = List<Text>()
   if gap.after is some(punch) { bounds.push("after the {named(punch, calendar)}") }
   if gap.before is some(punch) { bounds.push("before the {named(punch, calendar)}") }
 
   var text = "{visit.shift.store()} has no {gap.missing} {bounds.join(" and ")}."
-  text += " That time isn't counted. When was it?"
+  text += " That time isn't counted."
+  if open_at is some(now) {
+    text += " Were you still at work on {calendar.show(now)}?"
+  } else {
+    text += " When was it?"
+  }
+
   if is_too_long {
     text += " The next punch there is beyond the longest_shift in your rules."
   }

@@ -53,13 +53,23 @@ test "every missing punch has a question, and the questions are in order of time
   ]
 }
 
-test "a shift that may still be going on isn't missing its clock-out" {
-  expect asked("A in 14 09:00", monday, "15 01:00").is_empty()
-  expect asked("A in 14 09:00", monday, "15 01:01").size == 1
-  expect asked("A in 14 09:00, B in 14 18:00", monday, "14 19:00").size == 1
+// Returns what each question asks, without the sentences before it.
+fn endings(punched: Str, now: Str, members: Str = "") -> List<Text> {
+  asked(punched, monday, now, members).map(text => {
+    copy text.cut('?').0.cut_last('.').1?.trim() else panic("that isn't a question")
+  })
+}
 
-  // It can still be missing an earlier punch.
-  expect asked("A in 14 09:00, A back 14 12:30", monday, "14 13:00").size == 1
+test "the latest shift may still be going on, until it's older than the longest shift" {
+  expect endings("A in 14 09:00", "14 09:00") == ["Were you still at work on Mon 2026-12-14 09:00"]
+  expect endings("A in 14 09:00", "15 01:00") == ["Were you still at work on Tue 2026-12-15 01:00"]
+  expect endings("A in 14 09:00", "15 01:00:01") == ["When was it"]
+  expect endings("A in 14 09:00, B in 14 18:00", "14 19:00")
+    == ["When was it", "Were you still at work on Mon 2026-12-14 19:00"]
+
+  // It can be missing an earlier punch too.
+  expect endings("A in 14 09:00, A back 14 12:30", "14 13:00")
+    == ["When was it", "Were you still at work on Mon 2026-12-14 13:00"]
 }
 
 test "a rostered shift with no punches is asked about once it's over, if it's still yours" {
@@ -228,6 +238,9 @@ test "every shift that begins during another is asked about, and no other is" (s
 
 test "a punch in the future is asked about" {
   expect asked("A in 14 09:00, A out 14 17:00", monday, "14 12:00") == [
+    "A has no clock-out after the clock-in on Mon 2026-12-14 09:00. That time isn't counted. "
+      + "Were you still at work on Mon 2026-12-14 12:00? For reference, the roster had "
+      + "Mon 2026-12-14 09:00 to 17:00.",
     "A has a clock-out on Mon 2026-12-14 17:00, which is still to come. It isn't counted. "
       + "Who entered it?",
   ]
@@ -245,7 +258,7 @@ test "a shift that's too long to pair says which rule to change" {
 test "the rules say how long a shift can be" {
   short = `"longest_shift": "7:59"`
   expect asked("A in 14 09:00, A out 14 17:00", monday, members: short).size == 2
-  expect asked("A in 14 09:00", monday, "14 17:00", short).size == 1
+  expect endings("A in 14 09:00", "14 17:00", short) == ["When was it"]
   expect asked("A in 14 06:00, A out 14 23:00", monday, members: `"longest_shift": "17:00"`)
     .is_empty()
 }

@@ -243,7 +243,7 @@ test "a break that lacks a punch is shown, even if it's still going on" {
 
     Expected hours
       Week of     Regular  Overtime  Double time  Total  Before rounding  Before edits  Questions
-      2026-12-14    10:15      0:00         0:00  10:15            10:15         10:15          2
+      2026-12-14    10:15      0:00         0:00  10:15            10:15         10:15          3
 
     Shifts
       Date            In     Out    Store  Breaks                Roster
@@ -254,6 +254,7 @@ test "a break that lacks a punch is shown, even if it's still going on" {
     Questions
       - Mall has no break end after the break start on Mon 2026-12-14 12:00 and before the clock-out on Mon 2026-12-14 17:00. That time isn't counted. When was it? For reference, the roster had Mon 2026-12-14 09:00 to 17:00.
       - Mall has no break start after the clock-in on Tue 2026-12-15 09:00 and before the break end on Tue 2026-12-15 12:30. That time isn't counted. When was it? For reference, the roster had Tue 2026-12-15 09:00 to 17:00.
+      - Mall has no break end and clock-out after the break start on Wed 2026-12-16 12:00. That time isn't counted. Were you still at work on Wed 2026-12-16 12:10? For reference, the roster had Wed 2026-12-16 09:00 to 17:00.
 
     Edits
       This is the first run, so there's nothing to compare with.
