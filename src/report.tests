@@ -948,6 +948,81 @@ test "a shift or a question at the cutoff is shown, but not a shift that's round
     """
 }
 
+test "an earlier week's question about hours that were lost after the cutoff is shown" {
+  punched = "Mall in 12 09:00, Mall in 13 22:00, Mall break 13 23:50, Mall out 14 06:00"
+  rostered = "Mall 12 09:00 12 17:00 own, Mall 13 22:00 14 06:00 own"
+  kept = history_after([("20 12:00", punched)], rostered)
+  expect render(kept, rules_with(), since: date_of("2026-12-14")) == """
+    Records as of Sun 2026-12-20 12:00
+    Showing the weeks from 2026-12-14
+
+    Expected hours
+      None.
+
+    Shifts
+      Date            In     Out    Store  Breaks   Roster
+      Sun 2026-12-13  22:00  06:00  Mall   23:50-?  22:00-06:00
+
+    Questions
+      - Mall has no break end after the break start on Sun 2026-12-13 23:50 and before the clock-out on Mon 2026-12-14 06:00. That time isn't counted. When was it? For reference, the roster had Sun 2026-12-13 22:00 to Mon 2026-12-14 06:00.
+
+    Edits
+      This is the first run, so there's nothing to compare with.
+
+    """
+}
+
+test "a question that only the roster takes to the cutoff is shown, without its week or its shift" {
+  punched = "Mall in 13 22:00, Mall in 15 09:00, Mall out 15 17:00"
+  rostered = "Mall 13 22:00 14 06:00 own, Mall 15 09:00 15 17:00 own, "
+    + "Quay 13 20:00 14 00:00 own, Dock 13 19:00 13 23:59 own"
+  kept = history_after([("20 12:00", punched)], rostered)
+  expect render(kept, rules_with(), since: date_of("2026-12-14")) == """
+    Records as of Sun 2026-12-20 12:00
+    Showing the weeks from 2026-12-14
+
+    Expected hours
+      Week of     Regular  Overtime  Double time  Total  Before rounding  Before edits  Questions
+      2026-12-14     8:00      0:00         0:00   8:00             8:00          8:00          0
+
+    Shifts
+      Date            In     Out    Store  Breaks  Roster
+      Tue 2026-12-15  09:00  17:00  Mall   -       09:00-17:00
+
+    Questions
+      - You were rostered at Quay for Sun 2026-12-13 20:00 to Mon 2026-12-14 00:00, but it has no punches. Nothing is counted. Did you work it?
+      - Mall has no clock-out after the clock-in on Sun 2026-12-13 22:00. That time isn't counted. When was it? For reference, the roster had Sun 2026-12-13 22:00 to Mon 2026-12-14 06:00.
+
+    Edits
+      This is the first run, so there's nothing to compare with.
+
+    """
+}
+
+test "what rounding carries past the cutoff is counted, though its shift is left out" {
+  punched = "Mall in 13 22:00, Mall out 14 04:03"
+  kept = history_after([("20 12:00", punched)], "Mall 13 22:00 14 04:00 own")
+  given = rules_with(`"day_starts_at": "04:05", "rounding": {"minutes": 15, "clock_out": "up"}`)
+  expect render(kept, given, since: date_of("2026-12-14")) == """
+    Records as of Sun 2026-12-20 12:00
+    Showing the weeks from 2026-12-14
+
+    Expected hours
+      Week of     Regular  Overtime  Double time  Total  Before rounding  Before edits  Questions
+      2026-12-14     0:10      0:00         0:00   0:10             0:00          0:10          0
+
+    Shifts
+      None.
+
+    Questions
+      None.
+
+    Edits
+      This is the first run, so there's nothing to compare with.
+
+    """
+}
+
 test "a punch that was seen early is asked about, even if its week is left out" {
   punched = "Mall in 14 09:00, Mall out 14 17:00"
   kept = history_after([("14 12:00", punched), ("22 12:00", punched)], "")
