@@ -1196,18 +1196,14 @@ fn times_in(text: Str) -> List<Text> {
   words.filter(word => word.size == 5 and word[2] == ':')
 }
 
-// Goes by the printed words alone. A question's first time is the one that it's about, and a
-// shift's last column isn't from its punches.
+// Goes by the printed words alone. A shift's last column isn't from its punches.
 fn is_kept_in_model(line: Str, lines: [Str]) -> Bool {
   if line.contains("2026-12-14") { return false }
 
   title = lines[0]
   times = times_in(if lines[1].find_bytes("Roster") is some(end) { line[..end] } else { line })
   if title == "Expected hours" or times.is_empty() { return true }
-  if title == "Questions" {
-    return times[0] >= "04:00" or line.ends_with("Who entered it?")
-  }
-
+  if line.ends_with("Who entered it?") { return true }
   if title.starts_with("Edits since") and not line.contains("rostered") { return true }
   times.any(each => each >= "04:00")
 }
