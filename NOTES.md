@@ -1,7 +1,7 @@
 # Notes
 
 ## Open questions about the spec
-- Should `--since` also hide a punch in an earlier week that was edited since the last run, or that a run saw early? Its ticket leaves out earlier weeks' edits and questions, but doesn't name rules 4 and 7, and none of its cases has such a punch. So those rules are kept, and both are still shown.
+None.
 
 ## Rules that must always hold
 1. Every minute that I worked is counted once, in one pay category, even across midnight or between stores.
@@ -14,7 +14,7 @@
 8. With payslips, every expected minute is under exactly one period or under "Not on any payslip", in the same category as in the weekly table.
 9. Every payslip's hours are counted once, in its own period.
 10. Payslips never change the rest of the report or what's saved.
-11. Every figure that's shown with `--since` is the same as it is without it.
+11. Every figure that's shown with `--since` is the same as it is without it, even where rounding carries a hidden shift past the cutoff.
 12. `--since` never changes what's fetched or saved.
 
 ## Other rules that a user would notice
@@ -53,6 +53,6 @@
 - The payslips are read after the rules, and before the history.
 - With `--since`, "Edits since the last run" lists every edit to a punch, by rule 4. Its edits to the roster and its lines about hours follow the cutoff, and so does an edit to a punch once it's under "Earlier edits".
 - With `--since`, a punch that a run saw more than five minutes early is asked about in any week, by rule 7, even if it's still to come. That doesn't bring back its week's row or its shift.
-- `--since` leaves out every other question of an earlier week, even if its shift is shown. That includes a missing punch's, as in the ticket's cases. It still counts in the payslips' sections.
+- `--since` shows any other question of an earlier week just if a time in its text is at or after the cutoff. That includes the roster's times, and the one after "Were you still at work on". Shown or not, it counts in its own week and in the payslips' sections, and it doesn't bring back that week's row or a shift.
 - A time that's exactly at the cutoff isn't before it, even if it's the end of a shift.
 - The date after `--since` is a workday's own date, whenever that workday begins. It's checked before any file is read, and its week may begin in the year 0.

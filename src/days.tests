@@ -8,7 +8,7 @@ fn tallies_of(punched: Str, unedited: Str, times: [Str], members: Str) -> List<(
     timesheet.slices_of(timesheet.shifts_until(moment("31 00:00"), punches_of(text), given), given)
   })
 
-  asked = times.map(at => Question { at: moment(at), text: "?" })
+  asked = times.map(at => Question { at: moment(at), until: moment(at), text: "?" })
   tally(slices[0], slices[1], asked, given.calendar).map(day => (day.date.day, day.tally))
 }
 

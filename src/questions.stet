@@ -9,9 +9,11 @@ import ./shifts { Gap, Stretch }
 import ./timesheet
 import ./visits { Bounds, Visit }
 
-// `at` is the time that the question is about. `is_seen_early` marks the question of who entered a
-// punch that a run saw more than five minutes early.
-pub data Question { at: Moment, text: Text, is_seen_early: Bool = false }
+// `at` is the time that the question is about, and `until` is the latest time in its text.
+// `is_seen_early` marks the question of who entered a punch that a run saw more than five minutes
+// early.
+pub data Question { at: Moment, until: Moment, text: Text, is_seen_early: Bool = false }
+  where at <= until
 
 // Returns the questions in order of time. Those with the same time stay in the order that they're
 // added here.
@@ -114,14 +116,19 @@ fn about_gap(
 ) -> Question {
   claim asks_for(result, gap, visit)
 
-  var bounds = List<Text>()
+  at = gap.after?.at else visit.shift.first().at
+  var bounds = List<Text>(), until = at
   if gap.after is some(punch) { bounds.push("after the {named(punch, calendar)}") }
-  if gap.before is some(punch) { bounds.push("before the {named(punch, calendar)}") }
+  if gap.before is some(punch) {
+    bounds.push("before the {named(punch, calendar)}")
+    until = max(until, punch.at)
+  }
 
   var text = "{visit.shift.store()} has no {gap.missing} {bounds.join(" and ")}."
   text += " That time isn't counted."
   if open_at is some(now) {
     text += " Were you still at work on {calendar.show(now)}?"
+    until = max(until, now)
   } else {
     text += " When was it?"
   }
@@ -133,9 +140,10 @@ fn about_gap(
   for each in visit.rostered {
     range = calendar.show_range(each.slot.start, each.slot.end)
     text += " For reference, the roster had {range}{each.standing.note}."
+    until = max(until, each.slot.end)
   }
 
-  Question { at: gap.after?.at else visit.shift.first().at, text }
+  Question { at, until, text }
 }
 
 fn about_overlaps(matched: [Visit], calendar: Calendar) -> List<Question> {
@@ -152,7 +160,7 @@ fn about_overlaps(matched: [Visit], calendar: Calendar) -> List<Question> {
       if minute_of(start) < minute_of(end) {
         text = "You were clocked in at both {earlier.start.store} and {stretch.start.store} from "
           + "{calendar.show_range(start, end)}. That time is counted once. Where were you?"
-        questions.push(Question { at: start, text })
+        questions.push(Question { at: start, until: end, text })
       }
 
       if earlier.end.at >= stretch.end.at { continue }
@@ -172,7 +180,7 @@ fn about_unrostered(visit: Visit, calendar: Calendar) -> Question? {
   note = visit.rostered.first()?.standing.note else ""
   text = "Your shift at {visit.shift.store()} from {calendar.show(start)} isn't on your "
     + "roster{note}. It's counted. Does payroll know that you worked it?"
-  Question { at: start, text }
+  Question { at: start, until: start, text }
 }
 
 fn bounds_by_slot(matched: [Visit]) -> Map<Text, List<Bounds>> {
@@ -190,14 +198,14 @@ fn about_rostered(rostered: Rostered, clocked: [Bounds], rules: Rules) -> Questi
     + "{rules.calendar.show_range(slot.start, slot.end)}{rostered.standing.note}"
   if clocked.is_empty() {
     text = "{planned}, but it has no punches. Nothing is counted. Did you work it?"
-    return Question { at: slot.start, text }
+    return Question { at: slot.start, until: slot.end, text }
   }
 
   // Time beside a missing punch has a question of its own.
   minutes = visits.unclocked(slot, clocked) / 1m
   if 1m * minutes <= rules.roster_tolerance { return none }
   text = "{planned}, but weren't clocked in for {Length { minutes }} of it. Did you work that time?"
-  Question { at: slot.start, text }
+  Question { at: slot.start, until: slot.end, text }
 }
 
 // Two short breaks look like one long one if the punches between them are missing.
@@ -208,7 +216,7 @@ fn about_long_break(stretch: Stretch, rules: Rules) -> Question? {
   range = rules.calendar.show_range(stretch.start.at, stretch.end.at)
   text = "Your break at {stretch.start.store} from {range} lasted {Length { minutes }}. "
     + "It's unpaid. Are punches missing?"
-  Question { at: stretch.start.at, text }
+  Question { at: stretch.start.at, until: stretch.end.at, text }
 }
 
 // Two shifts look like one long one if the clock-out and clock-in between them are missing. Each
@@ -225,20 +233,25 @@ fn about_times_off(stretches: [Stretch], planned: [Rostered], rules: Rules) -> L
     range = rules.calendar.show_range(off.start, off.end)
     text = "You were clocked in at {off.store} from {range}, between two rostered shifts. "
       + "It's counted. Are punches missing?"
-    Question { at: off.start, text }
+    Question { at: off.start, until: off.end, text }
   })
 }
 
 fn about_future(punch: Punch, seen_early: SeenEarly, calendar: Calendar) -> Question {
   text = "{punch.store} has a {named(punch, calendar)}, which is still to come. It isn't counted. "
     + "Who entered it?"
-  Question { at: punch.at, text, is_seen_early: seen_early.has((punch.id, punch.at)) }
+  Question {
+    at: punch.at,
+    until: punch.at,
+    text,
+    is_seen_early: seen_early.has((punch.id, punch.at)),
+  }
 }
 
 fn about_early(punch: Punch, seen: Moment, calendar: Calendar) -> Question {
   text = "{punch.store} has a {named(punch, calendar)}, which was already there on "
     + "{calendar.show(seen)}. Who entered it?"
-  Question { at: punch.at, text, is_seen_early: true }
+  Question { at: punch.at, until: punch.at, text, is_seen_early: true }
 }
 
 fn named(punch: Punch, calendar: Calendar) -> Text {

@@ -45,11 +45,14 @@ pub fn Window.visits(self, matched: [Visit]) -> List<Visit> {
   matched.filter(visit => @has_time(visit.shift.last().at))
 }
 
-// A punch that was seen early is asked about however old it is (rule 7 in NOTES.md).
+// An earlier week's question may be about hours that were lost after the cutoff. A punch that was
+// seen early is asked about however old it is (rule 7 in NOTES.md).
 pub fn Window.questions(self, asked: [Question]) -> List<Question> {
-  claim result == asked.filter(question => question.is_seen_early or not @begins_after(question.at))
+  claim result == asked.filter(question => {
+    question.is_seen_early or not (@begins_after(question.at) and @begins_after(question.until))
+  })
 
-  asked.filter(question => question.is_seen_early or @has_time(question.at))
+  asked.filter(question => question.is_seen_early or @has_time(question.until))
 }
 
 // Every punch that was edited since the last run is reported (rule 4 in NOTES.md). Otherwise a cut
