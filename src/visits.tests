@@ -1,4 +1,6 @@
-import ./helpers { punches_of, roster_of }
+import ./helpers { moment, punches_of, roster_of }
+import ./punches { Kind, Punch }
+import ./roster { Standing }
 
 // Lists the ids of the rostered shifts that each clocked one was for.
 fn matches(punched: Str) -> List<Text> {
@@ -18,4 +20,80 @@ test "a stray punch is for the rostered shift that it fits best" {
   expect matches("A out 14 13:05") == ["s1"]
   expect matches("A break 14 15:00") == ["s2"]
   expect matches("A in 14 06:59") == [""]
+}
+
+// Everything is on the hour, within a few hours, so shifts often touch, overlap or tie. The roster
+// is all at one store.
+type Store = mall | quay
+type Hour = Int where 0 <= it <= 6
+type Hours = Int where 1 <= it <= 3
+type Taps = List<(Store, Kind, Hour)> where it.size <= 7
+type Plans = List<(Hour, Hours, Standing)> where it.size <= 4
+
+fn at_hour(hour: Int) -> Moment { moment("14 09:00") + 1h * hour }
+
+fn shifts_of(taps: Taps) -> List<Shift> {
+  punches = List.filled_by(taps.size, at => {
+    (store, kind, hour) = taps[at]
+    Punch { id: "{at}", store: store.name, kind, at: at_hour(hour) }
+  })
+
+  shifts.rebuild(punches, 16h)
+}
+
+fn roster_at_mall(plans: Plans) -> List<Rostered> {
+  List.filled_by(plans.size, at => {
+    (first, hours, standing) = plans[at]
+    slot = Slot { id: "{at}", store: "mall", start: at_hour(first), end: at_hour(first + hours) }
+    Rostered { slot, standing }
+  })
+}
+
+// Whether the middle of any hour is within both.
+fn shares_an_hour(shift: Shift, slot: Slot) -> Bool {
+  shift.store() == slot.store and List.filled_by(9, hour => at_hour(hour) + 30m).any(middle => {
+    shift.first().at < middle < shift.last().at and slot.start < middle < slot.end
+  })
+}
+
+test "a shift of yours only loses a punch within it to another of yours that needs one" (
+  taps: Taps,
+  plans: Plans,
+) {
+  (worked, planned) = (shifts_of(taps), roster_at_mall(plans))
+  matched = match_up(worked, planned)
+  for each in planned {
+    if not each.standing.is_yours or matched.any(visit => visit.rostered.has(each)) { continue }
+    for visit in matched {
+      is_within = visit.shift.punches.any(punch => each.slot.start < punch.at < each.slot.end)
+      if not is_within or visit.shift.store() != each.slot.store { continue }
+
+      expect visit.rostered.size == 1 and visit.rostered[0].standing.is_yours
+      expect not worked.any(shift => shares_an_hour(shift, visit.rostered[0].slot))
+    }
+  }
+}
+
+// Keeps those that are wanted, unless there are none.
+fn preferring(choices: [Rostered], is_wanted: fn(Rostered) -> Bool) -> List<Rostered> {
+  if choices.any(is_wanted) { choices.filter(is_wanted) } else { copy choices }
+}
+
+test "the rostered shifts that each clocked one was for agree with a model" (
+  taps: Taps,
+  plans: Plans,
+) {
+  (worked, planned) = (shifts_of(taps), roster_at_mall(plans))
+  for at, visit in match_up(worked, planned) {
+    var expected = planned.filter(each => shares_an_hour(visit.shift, each.slot))
+    if expected.is_empty() {
+      // A shift is among the choices if it would be chosen with no other on the roster.
+      choices = planned.filter(each => match_up(worked, [each])[at].rostered == [each])
+      yours = preferring(choices, each => each.standing is :own | :taken | :giving)
+      free = preferring(yours, each => not worked.any(other => shares_an_hour(other, each.slot)))
+      expected = copy free.sorted_by(each => distance(visit.shift, each.slot)).first_items(1)
+    }
+
+    expect visit.rostered == expected
+  }
 }
