@@ -1,7 +1,7 @@
 # Notes
 
 ## Open questions about the spec
-None.
+- Should a shift that was clocked at another store count as overlapping a rostered one, when choosing which a lone punch was for? The ticket doesn't name the store. It's taken not to, since the rostered shift would still be said to have no punches.
 
 ## Rules that must always hold
 1. Every minute that I worked is counted once, in one pay category, even across midnight or between stores.
@@ -36,6 +36,8 @@ None.
 - Time that's clocked counts whether or not it was rostered. A shift that isn't on the roster is asked about, and extra time before or after one that is rostered isn't.
 - The time between two of your rostered shifts at a store is asked about if none of yours there covers any of it, it's longer than `longest_break`, and it's all within one stretch of work there, from one punch to the next. That goes by exact times, before rounding. The time still counts.
 - Rostered time before a clock-in or after a clock-out is asked about even if the shift lacks another punch, unless the missing one could explain it.
+- A clocked shift is set beside every rostered one that it overlaps at its store. It runs from its first punch to its last, and touching isn't overlapping, so a lone punch overlaps nothing.
+- If it overlaps none, it's set beside one there that's within two hours, and that it could have reached but for a missing punch. Yours come first, then one that no other clocked shift overlaps, then the nearest, and then the earliest.
 - Only an approved swap moves a shift, and it moves the whole of it. A rostered shift is only asked about once it's over.
 - A shift has its published times. One that wasn't published for you has those in its swaps, going by approved ones first, and then the earliest and longest.
 - A new punch is reported as added afterward if its time isn't later than the previous run. So a store's clock that uploads late looks the same as a manager's addition.

@@ -12,11 +12,23 @@ pub data Visit { shift: Shift, bounds: Bounds, rostered: List<Rostered> }
 pub data Bounds { earliest: Moment?, latest: Moment? }
 
 pub fn match_up(worked: [Shift], planned: [Rostered]) -> List<Visit> {
-  List.filled_by(worked.size, at => {
-    shift = worked[at]
+  // Each visit begins with all of the rostered shifts that it could have been for.
+  var matched = List<Visit>(), overlapped = Set<Text>()
+  for at, shift in worked {
     bounds = bounds_of(shift, worked[..at], worked[at + 1..])
-    Visit { shift, bounds, rostered: rostered_for(shift, bounds, planned) }
-  })
+    nearby = rostered_near(shift, bounds, planned)
+    for each in nearby {
+      if overlap(shift, each.slot) > 0s { overlapped.add(each.slot.id) }
+    }
+
+    matched.push(Visit { shift, bounds, rostered: nearby })
+  }
+
+  for edit visit in matched {
+    visit.rostered = choose(visit.shift, visit.rostered, overlapped)
+  }
+
+  matched
 }
 
 // Returns how much of the slot none of these shifts can have covered. They're in order of time.
@@ -52,20 +64,28 @@ fn overlap(shift: Shift, slot: Slot) -> Duration {
   max(min(shift.last().at, slot.end) - max(shift.first().at, slot.start), 0s)
 }
 
-fn rostered_for(shift: Shift, bounds: Bounds, planned: [Rostered]) -> List<Rostered> {
+fn rostered_near(shift: Shift, bounds: Bounds, planned: [Rostered]) -> List<Rostered> {
   earliest = shift.first().at - stray_margin
   latest = shift.last().at + stray_margin
-  nearby = planned.filter(each => {
+  planned.filter(each => {
     each.slot.end >= earliest
       and each.slot.start <= latest
       and each.slot.store == shift.store()
       and bounds.reach_into(each.slot)
   })
+}
 
+// `overlapped` has the ids of the rostered shifts that any clocked one at their store overlaps.
+fn choose(shift: Shift, nearby: [Rostered], overlapped: Set<Text>) -> List<Rostered> {
   overlapping = nearby.filter(each => overlap(shift, each.slot) > 0s)
   if not overlapping.is_empty() { return overlapping }
-  nearest = nearby.min_by(each => distance(shift, each.slot)) else return []
-  [nearest]
+
+  // This is a guess. It favors a shift of yours that would otherwise be said to have no punches.
+  likeliest = nearby.min_by(each => {
+    (not each.standing.is_yours, overlapped.has(each.slot.id), distance(shift, each.slot))
+  })
+
+  if likeliest is some(chosen) { [chosen] } else { [] }
 }
 
 fn distance(shift: Shift, slot: Slot) -> Duration {
