@@ -187,6 +187,18 @@ test "a shift that isn't on the roster is asked about" {
   expect asked("B in 14 09:00, B out 14 17:00", monday).size == 2
 }
 
+test "an unrostered shift is only asked about if it counts for a minute, alone and after rounding" {
+  generous = `"rounding": {"minutes": 15, "clock_in": "down", "clock_out": "up"}`
+  for (punched, members, count) in [
+    ("B in 14 10:01, B out 14 10:01:59", "", 0),
+    ("B in 14 10:01:59, B out 14 10:02", "", 1),
+    ("B in 14 10:01, B out 14 10:01:59", generous, 1),
+  ] {
+    texts = asked("A in 14 09:00, A out 14 17:00, {punched}", monday, members: members)
+    expect texts.count(text => text.contains("isn't on your roster")) == count
+  }
+}
+
 test "being clocked in at two stores at once is asked about" {
   planned = "{monday}, B 14 16:00 14 20:00 own"
   expect asked("A in 14 09:00, A out 14 17:00, B in 14 16:00, B out 14 20:00", planned) == [

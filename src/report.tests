@@ -193,6 +193,40 @@ test "a lone punch is set beside a shift that has no others, and then the neares
     """
 }
 
+test "a shift that counts for nothing isn't said to be counted" {
+  punched = "Mall break 14 12:00, Mall back 14 12:30, "
+    + "Mall out 15 13:00, Mall in 15 13:00, Mall out 15 17:00, "
+    + "Mall in 16 09:01, Mall out 16 09:05, Mall break 17 12:00, Mall back 17 12:15"
+  members = `"paid_breaks_up_to": "0:20", "rounding": {"minutes": 15}`
+  expect report_after([("20 12:00", punched)], "Mall 15 13:00 15 17:00 own", members) == """
+    Records as of Sun 2026-12-20 12:00
+
+    Expected hours
+      Week of     Regular  Overtime  Double time  Total  Before rounding  Before edits  Questions
+      2026-12-14     0:15      0:00         0:00   0:15             0:19          0:15          6
+
+    Shifts
+      Date            In     Out    Store  Breaks              Roster
+      Mon 2026-12-14  ?      ?      Mall   12:00-12:30         -
+      Tue 2026-12-15  13:00  13:00  Mall   -                   -
+      Tue 2026-12-15  ?      17:00  Mall   -                   13:00-17:00
+      Wed 2026-12-16  09:01  09:05  Mall   -                   -
+      Thu 2026-12-17  ?      ?      Mall   12:00-12:15 (paid)  -
+
+    Questions
+      - Mall has no clock-in before the break start on Mon 2026-12-14 12:00. That time isn't counted. When was it?
+      - Mall has no clock-out after the break end on Mon 2026-12-14 12:30. That time isn't counted. When was it?
+      - Mall has no clock-in before the clock-out on Tue 2026-12-15 17:00. That time isn't counted. When was it? For reference, the roster had Tue 2026-12-15 13:00 to 17:00.
+      - Mall has no clock-in before the break start on Thu 2026-12-17 12:00. That time isn't counted. When was it?
+      - Your shift at Mall from Thu 2026-12-17 12:00 isn't on your roster. It's counted. Does payroll know that you worked it?
+      - Mall has no clock-out after the break end on Thu 2026-12-17 12:15. That time isn't counted. When was it?
+
+    Edits
+      This is the first run, so there's nothing to compare with.
+
+    """
+}
+
 // Each run has a time, and finds a punch of some kind and time, or finds it gone. The times are
 // five minutes apart, and few, so the punch often stays or comes back. The runs' times needn't be
 // in order, since the worker's computer may have had its clock wrong.
