@@ -1,5 +1,5 @@
 // What the worker should ask about, where the records are incomplete or disagree.
-import ./calendar { Calendar, minute_of }
+import ./calendar { Calendar, Minute, minute_of }
 import ./history { SeenEarly }
 import ./length { Length }
 import ./punches { Punch }
@@ -61,7 +61,7 @@ pub fn ask(
       questions.push(about_gap(gap, visit, open_at, is_too_long, rules.calendar))
     }
 
-    if about_unrostered(visit, rules.calendar) is some(question) { questions.push(question) }
+    if about_unrostered(visit, rules) is some(question) { questions.push(question) }
   }
 
   clocked = bounds_by_slot(matched)
@@ -172,13 +172,19 @@ fn about_overlaps(matched: [Visit], calendar: Calendar) -> List<Question> {
   questions
 }
 
-fn about_unrostered(visit: Visit, calendar: Calendar) -> Question? {
+fn about_unrostered(visit: Visit, rules: Rules) -> Question? {
+  // "It's counted" is true, by the rule that the hours are proved to follow, and no unrostered
+  // shift that counts goes without the question.
+  claim (result is not none)
+    == ((any minute: Minute { timesheet.pays_for(visit.shift, minute, rules) })
+      and every each in visit.rostered { not each.standing.is_yours })
+
   if visit.shift.stretches().is_empty() { return none }
   if visit.rostered.any(each => each.standing.is_yours) { return none }
 
   start = visit.shift.first().at
   note = visit.rostered.first()?.standing.note else ""
-  text = "Your shift at {visit.shift.store()} from {calendar.show(start)} isn't on your "
+  text = "Your shift at {visit.shift.store()} from {rules.calendar.show(start)} isn't on your "
     + "roster{note}. It's counted. Does payroll know that you worked it?"
   Question { at: start, until: start, text }
 }

@@ -131,7 +131,7 @@ fn paid_spans(shift: Shift, rules: Rules) -> List<Span> {
 }
 
 // After rounding, the minute is within the shift, and within its work or one of its paid breaks.
-spec fn pays_for(shift: Shift, minute: Minute, rules: Rules) -> Bool {
+pub spec fn pays_for(shift: Shift, minute: Minute, rules: Rules) -> Bool {
   is_between(shift.first(), shift.last(), minute, rules) and any at in 1..shift.punches.size {
     start = shift.punches[at - 1]
     end = shift.punches[at]
