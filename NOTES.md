@@ -2,6 +2,7 @@
 
 ## Open questions about the spec
 - Should a shift that was clocked at another store count as overlapping a rostered one, when choosing which a lone punch was for? The ticket doesn't name the store. It's taken not to, since the rostered shift would still be said to have no punches.
+- Should the question about work between two rostered shifts also be dropped if rounding takes all of that time away? It says "It's counted" too, which can be wrong if `longest_break` is shorter than a rounding step. The ticket only names the unrostered shift's question, so this one still goes by exact times.
 
 ## Rules that must always hold
 1. Every minute that I worked is counted once, in one pay category, even across midnight or between stores.
@@ -33,7 +34,7 @@
 - A punch that's dated after the run began is asked about, and isn't counted until a run after that time. Its shift lacks it meanwhile, and that's asked about too.
 - From then on, it's asked about if a saved run saw its present id and exact time more than five minutes early, whatever its kind and store were. A run's time is when it began, and the first such run to be saved is named.
 - A question counts in the week and the workday of the time that it's about. At equal times, those about a long break, work between rostered shifts and an early punch come last, in that order.
-- Time that's clocked counts whether or not it was rostered. A shift that isn't on the roster is asked about, and extra time before or after one that is rostered isn't.
+- Time that's clocked counts whether or not it was rostered. A shift that isn't on the roster is asked about if, taken alone, it counts for at least a minute after rounding. Extra time before or after one that is rostered isn't.
 - The time between two of your rostered shifts at a store is asked about if none of yours there covers any of it, it's longer than `longest_break`, and it's all within one stretch of work there, from one punch to the next. That goes by exact times, before rounding. The time still counts.
 - Rostered time before a clock-in or after a clock-out is asked about even if the shift lacks another punch, unless the missing one could explain it.
 - A clocked shift is set beside every rostered one that it overlaps at its store. It runs from its first punch to its last, and touching isn't overlapping, so a lone punch overlaps nothing.

@@ -179,8 +179,8 @@ fn about_unrostered(visit: Visit, rules: Rules) -> Question? {
     == ((any minute: Minute { timesheet.pays_for(visit.shift, minute, rules) })
       and every each in visit.rostered { not each.standing.is_yours })
 
-  if visit.shift.stretches().is_empty() { return none }
   if visit.rostered.any(each => each.standing.is_yours) { return none }
+  if not timesheet.is_counted(visit.shift, rules) { return none }
 
   start = visit.shift.first().at
   note = visit.rostered.first()?.standing.note else ""

@@ -298,7 +298,7 @@ test "a punch that a run saw early is asked about, even if a run with a later ti
 }
 
 test "at one time, the other questions come first, then a break, time off and an early punch" {
-  punched = "A in 14 12:00, A out 14 17:00, B break 14 12:00, B back 14 15:00"
+  punched = "A in 14 12:00, A out 14 17:00, B break 14 12:00, B back 14 15:00, B out 14 16:00"
   rostered = "A 14 09:00 14 12:00 own, A 14 17:00 14 20:00 own, C 14 12:00 14 13:00 own"
   printed = report_after([("14 11:00", "A in 14 12:00"), ("22 12:00", punched)], rostered)
   at_noon = printed.lines().filter(line => line.contains("2026-12-14 12:00"))

@@ -90,6 +90,18 @@ spec fn minutes_under(key: (time.Date, Category), slices: [Slice]) -> Int {
   })
 }
 
+// Whether the shift, taken alone, counts for at least a minute after rounding.
+pub fn is_counted(shift: Shift, rules: Rules) -> Bool {
+  claim result == any minute: Minute { pays_for(shift, minute, rules) }
+
+  spans = paid_spans(shift, rules)
+  prove every span in spans {
+    if span.start < span.end { pays_for(shift, span.start, rules) }
+  }
+
+  spans.any(span => span.start < span.end)
+}
+
 // Returns the shift's work and paid breaks, after rounding.
 fn paid_spans(shift: Shift, rules: Rules) -> List<Span> {
   // Nothing is paid but the time between two punches in a row, give or take the rounding.
