@@ -100,3 +100,16 @@ saved.write_text(json.dumps(history))
 lines = report(records, "doubtful")
 for words, per_day in [("lasted 3:00", 1), ("between two rostered shifts", 1), ("already there", 4)]:
     assert sum(words in line for line in lines) == 1040 * 7 * per_day, words
+
+# The same years, with nothing but each day's clock-out. It's nearer to the end of the first shift,
+# but that one was given away.
+records["punches"] = [{**punch, "at": punch["at"].replace("T22:30", "T16:30")} for punch in records["punches"][3::4]]
+records["swaps"] = [
+    {"id": shift["id"], "from": "ann", "to": "bo", "status": "approved", "shift": shift}
+    for shift in records["shifts"][::2]
+]
+for shift in records["shifts"][1::2]:
+    shift["start"] = shift["start"].replace("T18:00", "T16:00")
+lines = report(records, "lone")
+assert sum("has no clock-in" in line for line in lines) == 1040 * 7
+assert not any("it has no punches" in line or "given away" in line for line in lines)
