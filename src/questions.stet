@@ -46,24 +46,7 @@ pub fn ask(
     }
   }
 
-  var questions = about_overlaps(matched, rules.calendar)
-  for at, visit in matched {
-    invariant every done in matched[..at] { asks_for_all(questions, done.shift.gaps(), done) }
-
-    may_go_on = at == matched.size - 1 and now - visit.shift.first().at <= rules.longest_shift
-    gaps = visit.shift.gaps()
-    for next, gap in gaps {
-      invariant every done in matched[..at] { asks_for_all(questions, done.shift.gaps(), done) }
-      invariant asks_for_all(questions, gaps[..next], visit)
-
-      open_at: Moment? = if may_go_on and gap.before is none { now } else { none }
-      is_too_long = gap.before is none and is_cut_off(visit, matched[at + 1..])
-      questions.push(about_gap(gap, visit, open_at, is_too_long, rules.calendar))
-    }
-
-    if about_unrostered(visit, rules) is some(question) { questions.push(question) }
-  }
-
+  var questions = about_overlaps(matched, rules.calendar) + about_shifts(matched, now, rules)
   clocked = bounds_by_slot(matched)
   for each in planned {
     invariant every visit in matched { asks_for_all(questions, visit.shift.gaps(), visit) }
@@ -86,6 +69,31 @@ pub fn ask(
   })
 
   questions.sorted_by(question => question.at)
+}
+
+// Asks about each shift's missing punches, and then whether payroll knows of it.
+fn about_shifts(matched: [Visit], now: Moment, rules: Rules) -> List<Question> {
+  claim every visit in matched { asks_for_all(result, visit.shift.gaps(), visit) }
+
+  var questions = List<Question>()
+  for at, visit in matched {
+    invariant every done in matched[..at] { asks_for_all(questions, done.shift.gaps(), done) }
+
+    may_go_on = at == matched.size - 1 and now - visit.shift.first().at <= rules.longest_shift
+    gaps = visit.shift.gaps()
+    for next, gap in gaps {
+      invariant every done in matched[..at] { asks_for_all(questions, done.shift.gaps(), done) }
+      invariant asks_for_all(questions, gaps[..next], visit)
+
+      open_at: Moment? = if may_go_on and gap.before is none { now } else { none }
+      is_too_long = gap.before is none and is_cut_off(visit, matched[at + 1..])
+      questions.push(about_gap(gap, visit, open_at, is_too_long, rules.calendar))
+    }
+
+    if about_unrostered(visit, rules) is some(question) { questions.push(question) }
+  }
+
+  questions
 }
 
 spec fn asks_for_all(questions: [Question], gaps: [Gap], visit: Visit) -> Bool {
