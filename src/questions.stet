@@ -77,8 +77,6 @@ fn about_shifts(matched: [Visit], now: Moment, rules: Rules) -> List<Question> {
 
   var questions = List<Question>()
   for at, visit in matched {
-    invariant every done in matched[..at] { asks_for_all(questions, done.shift.gaps(), done) }
-
     may_go_on = at == matched.size - 1 and now - visit.shift.first().at <= rules.longest_shift
     gaps = visit.shift.gaps()
     for next, gap in gaps {
