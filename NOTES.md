@@ -2,7 +2,7 @@
 
 ## Open questions about the spec
 - Should a shift that was clocked at another store count as overlapping a rostered one, when choosing which a lone punch was for? The ticket doesn't name the store. It's taken not to, since the rostered shift would still be said to have no punches.
-- Should the question about work between two rostered shifts also be dropped if rounding takes all of that time away? It says "It's counted" too, which can be wrong if `longest_break` is shorter than a rounding step. The ticket only names the unrostered shift's question, so this one still goes by exact times.
+- Should the question about work between two rostered shifts also be dropped if rounding takes all of that time away? It says "It's counted" too, which can be wrong if `longest_break` is shorter than two rounding steps. The ticket only names the unrostered shift's question, so this one still goes by exact times.
 
 ## Rules that must always hold
 1. Every minute that I worked is counted once, in one pay category, even across midnight or between stores.
