@@ -1,23 +1,18 @@
-import ./helpers { moment, roster_of, rules_with }
-import ./history { Worker }
-
-fn new_history() -> History { History(Worker { clock: "ann", roster: "ann" }) }
+import ./helpers { from_morning, moment, new_history, records_of, rules_with }
 
 // Each run finds a clock-in and a clock-out at some hour, or finds them gone. The hours are few, so
 // that punches often stay the same, come back, or fall on the very time of a run.
 type Hour = Int where 0 <= it <= 5
 type Sightings = List<(Hour?, Hour?)> where 1 <= it.size <= 6
 
-fn at_hour(hour: Int) -> Moment { moment("14 09:00") + 1h * hour }
-
 fn punches_at(sighting: (Hour?, Hour?)) -> Map<Text, Punch> {
   var found = Map<Text, Punch>()
   if sighting.0 is some(hour) {
-    found["in"] = Punch { id: "in", store: "A", kind: :clock_in, at: at_hour(hour) }
+    found["in"] = Punch { id: "in", store: "A", kind: :clock_in, at: from_morning.at(hour) }
   }
 
   if sighting.1 is some(hour) {
-    found["out"] = Punch { id: "out", store: "A", kind: :clock_out, at: at_hour(hour) }
+    found["out"] = Punch { id: "out", store: "A", kind: :clock_out, at: from_morning.at(hour) }
   }
 
   found
@@ -26,7 +21,7 @@ fn punches_at(sighting: (Hour?, Hour?)) -> Map<Text, Punch> {
 // The runs are an hour apart.
 fn history_of(seen: [Map<Text, Punch>]) -> History {
   var kept = new_history()
-  for hour, punches in seen { kept.add_run(at_hour(hour), Records { punches }) }
+  for hour, punches in seen { kept.add_run(from_morning.at(hour), Records { punches }) }
   kept
 }
 
@@ -47,10 +42,12 @@ test "each run's edits are its differences from the run before it" (sightings: S
     }
 
     for id, now in seen[hour + 1] {
-      if not seen[hour].has(id) and now.at <= at_hour(hour) { expected.push(:backdated(now)) }
+      if not seen[hour].has(id) and now.at <= from_morning.at(hour) {
+        expected.push(:backdated(now))
+      }
     }
 
-    expect revision.since == at_hour(hour) and revision.noticed == at_hour(hour + 1)
+    expect revision.since == from_morning.at(hour) and revision.noticed == from_morning.at(hour + 1)
     expect revision.punches.size == expected.size
     expect expected.all(change => revision.punches.has(change))
   }
@@ -60,13 +57,13 @@ test "each run's edits are its differences from the run before it" (sightings: S
 fn unedited(id: Str, seen: [Map<Text, Punch>], hour: Int) -> Punch? {
   first = hour + (try seen[hour..].find_where(punches => punches.has(id)))
   punch = try seen[first].get(id)
-  if first == hour or punch.at > at_hour(first - 1) { punch } else { none }
+  if first == hour or punch.at > from_morning.at(first - 1) { punch } else { none }
 }
 
 test "the hours before a revision have it and all later ones undone" (sightings: Sightings) {
   seen = sightings.map(punches_at)
   given = rules_with()
-  sheets = timesheets(revisions(history_of(seen)), seen[seen.size - 1], at_hour(6), given)
+  sheets = timesheets(revisions(history_of(seen)), seen[seen.size - 1], from_morning.at(6), given)
 
   for hour, sheet in sheets {
     var expected = 0
@@ -74,7 +71,7 @@ test "the hours before a revision have it and all later ones undone" (sightings:
       expected = max((end.at - start.at) / 1m, 0)
     }
 
-    expect sheet.total(given.calendar.week_at(at_hour(0))) == expected
+    expect sheet.total(given.calendar.week_at(from_morning.at(0))) == expected
   }
 }
 
@@ -86,8 +83,7 @@ test "undoing every edit gives each punch as it was first seen" (sightings: Sigh
 
 fn edits_on_removing(rostered: Str, noticed: Str) -> Int {
   var kept = new_history()
-  planned = Map.of(roster_of(rostered), each => (each.slot.id, each))
-  kept.add_run(moment("13 09:00"), Records { roster: planned })
+  kept.add_run(moment("13 09:00"), records_of("", rostered))
   kept.add_run(moment(noticed), Records {})
   revisions(kept)[0].roster.size
 }

@@ -2,9 +2,16 @@
 import time
 import tzdata
 import ./calendar { Calendar, Minute, Weekday, minute_of }
+import ./history { History, Records, SeenEarly, Worker }
 import ./punches { Kind, Punch }
+import ./questions { Question }
+import ./report
 import ./roster { Rostered, Slot, Standing }
 import ./rules { Rules }
+import ./timesheet
+import ./visits
+
+// ## Times, rules and records, from text
 
 // Reads a time in UTC, such as "2026-12-14 09:00", or "14 09:00" for one in that same month.
 // Seconds are optional.
@@ -15,6 +22,8 @@ pub fn moment(text: Str) -> Moment {
 }
 
 pub fn minute(text: Str) -> Minute { minute_of(moment(text)) }
+
+pub fn date_of(text: Str) -> time.Date { time.Date.parse(text) else panic("that isn't a date") }
 
 pub fn calendar_in(
   zone_name: Str,
@@ -80,4 +89,72 @@ pub fn roster_of(text: Str) -> List<Rostered> {
   }
 
   planned
+}
+
+// ## Drawn records
+
+pub type Store = mall | quay
+pub type FewHours = Int where 1 <= it <= 3
+
+// A punch has its hour, and a rostered shift has its first hour and its length. Each test draws
+// the hours from a range of its own.
+pub type GridPunch = (Store, Kind, Int)
+pub type GridShift = (Store, Int, FewHours, Standing)
+
+// Puts drawn punches and rostered shifts on the hour, so that they often touch, overlap or tie.
+pub data HourGrid { start: Moment }
+
+pub const from_midnight = HourGrid { start: moment("14 00:00") }
+pub const from_morning = HourGrid { start: moment("14 09:00") }
+pub const from_evening = HourGrid { start: moment("14 18:00") }
+
+pub fn HourGrid.at(self, hour: Int) -> Moment { @start + 1h * hour }
+
+pub fn HourGrid.punches(self, drawn: [GridPunch]) -> List<Punch> {
+  List.filled_by(drawn.size, id => {
+    (store, kind, hour) = drawn[id]
+    Punch { id: "{id}", store: store.name, kind, at: @at(hour) }
+  })
+}
+
+pub fn HourGrid.roster(self, drawn: [GridShift]) -> List<Rostered> {
+  List.filled_by(drawn.size, id => {
+    (store, first, hours, standing) = drawn[id]
+    slot = Slot { id: "{id}", store: store.name, start: @at(first), end: @at(first + hours) }
+    Rostered { slot, standing }
+  })
+}
+
+// ## Histories and their reports
+
+pub fn new_history() -> History { History(Worker { clock: "ann", roster: "ann" }) }
+
+pub fn records_of(punched: Str, rostered: Str) -> Records {
+  Records {
+    punches: Map.of(punches_of(punched), punch => (punch.id, punch)),
+    roster: Map.of(roster_of(rostered), each => (each.slot.id, each)),
+  }
+}
+
+// Each run has its time and the punches that it found. They all find the same roster.
+pub fn history_after(runs: [(Str, Str)], rostered: Str) -> History {
+  var kept = new_history()
+  for (at, punched) in runs { kept.add_run(moment(at), records_of(punched, rostered)) }
+  kept
+}
+
+pub fn report_after(runs: [(Str, Str)], rostered: Str, members: Str = "") -> Text {
+  report.render(history_after(runs, rostered), rules_with(members))
+}
+
+// ## Questions
+
+pub fn questions_on(
+  punches: [Punch],
+  planned: [Rostered],
+  now: Moment,
+  given: Rules,
+) -> List<Question> {
+  worked = timesheet.shifts_until(now, punches, given)
+  questions.ask(punches, SeenEarly(), visits.match_up(worked, planned), planned, now, given)
 }

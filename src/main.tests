@@ -9,7 +9,7 @@ import server/scenarios {
   Behavior, CommandResult, FakeResponse, PeerRequest, Peers, checkpoint, peer_address, read_file,
   run_command, wait, write_file, set_peer, set_peer_behavior,
 }
-import ./helpers { moment, punches_of, roster_of }
+import ./helpers { Store, moment, punches_of, roster_of }
 import ./punches { Kind, Punch }
 import ./roster { Standing }
 
@@ -959,14 +959,13 @@ test "--since takes the first and last dates of the years 1 to 9998, in the furt
 
 // Each punch follows the one before by up to 75 minutes, from 18:00 on a Sunday. So they run into a
 // new week, and none is beyond the longest shift.
-type Store = mall | quay
 type Pause = Int where 1 <= it <= 75
-type Taps = List<(Store, Kind, Pause)> where it.size <= 12
+type SpacedPunches = List<(Store, Kind, Pause)> where it.size <= 12
 
-fn is_paid_in_model(taps: [(Kind, Int)], minute: Int) -> Bool {
-  for at in 1..taps.size {
-    (opening, start) = taps[at - 1]
-    (closing, end) = taps[at]
+fn is_paid_in_model(punched: [(Kind, Int)], minute: Int) -> Bool {
+  for at in 1..punched.size {
+    (opening, start) = punched[at - 1]
+    (closing, end) = punched[at]
     is_work = opening is :clock_in | :break_end and closing is :break_start | :clock_out
     is_short_break = opening is :break_start and closing is :break_end and end - start <= 20
     is_inside = (start + 2) / 5 * 5 <= minute < (end + 2) / 5 * 5
@@ -976,9 +975,12 @@ fn is_paid_in_model(taps: [(Kind, Int)], minute: Int) -> Bool {
   false
 }
 
-test "the hours agree with a model, whatever the roster says" (taps: Taps, standing: Standing?) {
+test "the hours agree with a model, whatever the roster says" (
+  drawn: SpacedPunches,
+  standing: Standing?,
+) {
   var punched = List<Punch>(), by_store = Map<Text, List<(Kind, Int)>>(), elapsed = 0
-  for (store, kind, pause) in taps {
+  for (store, kind, pause) in drawn {
     elapsed += pause
     at = moment("20 18:00") + 1m * elapsed
     punched.push(Punch { id: "p{elapsed}", store: store.name, kind, at })

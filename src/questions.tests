@@ -1,16 +1,9 @@
-import ./helpers { moment, punches_of, roster_of, rules_with }
-import ./punches { Kind }
-import ./roster { Slot, Standing }
-
-fn questions_on(
-  punches: [Punch],
-  planned: [Rostered],
-  now: Moment,
-  given: Rules,
-) -> List<Question> {
-  worked = timesheet.shifts_until(now, punches, given)
-  ask(punches, SeenEarly(), visits.match_up(worked, planned), planned, now, given)
+import ./helpers {
+  FewHours, GridShift, Store, from_evening, from_midnight, moment, punches_of, questions_on,
+  roster_of, rules_with,
 }
+import ./punches { Kind }
+import ./roster { Standing }
 
 fn asked(punched: Str, rostered: Str, now: Str = "31 00:00", members: Str = "") -> List<Text> {
   questions_on(punches_of(punched), roster_of(rostered), moment(now), rules_with(members))
@@ -114,8 +107,8 @@ test "two shifts for one rostered shift are taken together" {
 }
 
 test "a missing punch doesn't hide hours that are missing elsewhere in the shift" {
-  stray = each("A back 14 11:00", "A in 14 09:01")
-  expect asked("A in 14 09:00, {stray}, A out 14 13:00", monday).has(
+  extra = each("A back 14 11:00", "A in 14 09:01")
+  expect asked("A in 14 09:00, {extra}, A out 14 13:00", monday).has(
     "You were rostered at A for Mon 2026-12-14 09:00 to 17:00, but weren't clocked in for 4:00 of "
       + "it. Did you work that time?"
   )
@@ -133,13 +126,13 @@ test "a shift that lacks a punch isn't taken for one that was rostered after its
 }
 
 // Each hour from 09:00 has any kind of punch, or none.
-type Taps = List<Kind?> where it.size <= 8
+type HourlyKinds = List<Kind?> where it.size <= 8
 
 // Returns how many hours of the rostered shift are asked about.
-fn hours_asked(taps: Taps, first: Int, hours: Int) -> Int {
+fn hours_asked(kinds: HourlyKinds, first: Int, hours: Int) -> Int {
   var punched = List<Text>()
-  for at, tap in taps {
-    if tap is some(kind) {
+  for at, drawn in kinds {
+    if drawn is some(kind) {
       punched.push("A {["in", "break", "back", "out"][Int(kind)]} 14 {(9 + at).zero_pad(2)}:00")
     }
   }
@@ -152,12 +145,12 @@ fn hours_asked(taps: Taps, first: Int, hours: Int) -> Int {
 }
 
 // Counts the hours in which the punches on both sides agree that the worker was off the clock.
-fn hours_off(taps: Taps, first: Int, hours: Int) -> Int {
+fn hours_off(kinds: HourlyKinds, first: Int, hours: Int) -> Int {
   var off = 0
   for hour in first..first + hours {
-    passed = (hour - 8).clamp(0, taps.size)
-    previous = taps[..passed].filter_map(tap => tap).last() else :clock_out
-    next = taps[passed..].filter_map(tap => tap).first() else :clock_in
+    passed = (hour - 8).clamp(0, kinds.size)
+    previous = kinds[..passed].filter_map(kind => kind).last() else :clock_out
+    next = kinds[passed..].filter_map(kind => kind).first() else :clock_in
     if previous is :clock_out and next is :clock_in { off += 1 }
   }
 
@@ -165,14 +158,14 @@ fn hours_off(taps: Taps, first: Int, hours: Int) -> Int {
 }
 
 test "rostered time off the clock is asked about, whatever else is missing" (
-  taps: Taps,
-  start: Hours,
-  hours: Hours,
+  kinds: HourlyKinds,
+  start: OneToEight,
+  hours: OneToEight,
 ) {
-  expect hours_asked(taps, 8, 9) == hours_off(taps, 8, 9)
+  expect hours_asked(kinds, 8, 9) == hours_off(kinds, 8, 9)
 
   // A shift that has no clock-out may have gone on into this one, which is still asked about.
-  expect hours_off(taps, 7 + start, hours) <= hours_asked(taps, 7 + start, hours) <= hours
+  expect hours_off(kinds, 7 + start, hours) <= hours_asked(kinds, 7 + start, hours) <= hours
 }
 
 test "extra time on a rostered shift isn't asked about, even if it was given away" {
@@ -232,14 +225,14 @@ test "work elsewhere during a break, or from the minute of a clock-out, is no ov
 }
 
 // Each shift is at a store of its own, and has a first hour and a number of hours.
-type Hours = Int where 1 <= it <= 8
-type Stays = List<(Hours, Hours)> where it.size <= 5
+type OneToEight = Int where 1 <= it <= 8
+type Stays = List<(OneToEight, OneToEight)> where it.size <= 5
 
 test "every shift that begins during another is asked about, and no other is" (stays: Stays) {
   var punches = List<Punch>(), expected = List<Moment>()
   in_order = stays.sorted()
   for at, (first, hours) in in_order {
-    start = moment("14 00:00") + 1h * first
+    start = from_midnight.at(first)
     punches.push(Punch { id: "in {at}", store: "{at}", kind: :clock_in, at: start })
     punches.push(Punch { id: "out {at}", store: "{at}", kind: :clock_out, at: start + 1h * hours })
     if in_order[..at].any(earlier => earlier.0 + earlier.1 > first) { expected.push(start) }
@@ -276,15 +269,14 @@ test "the rules say how long a shift can be" {
 }
 
 // Each punch comes about one to three hours after the last, so breaks are often near a limit.
-type Pause = Int where 1 <= it <= 3
 type Slip = Int where -1 <= it <= 1
 type Second = Int where 0 <= it <= 59
-type Presses = List<(Kind, Pause, Slip, Second)> where it.size <= 5
+type Presses = List<(Kind, FewHours, Slip, Second)> where it.size <= 5
 
 test "every unpaid break over the limit is asked about, and no other time is" (
   presses: Presses,
-  longest_hours: Pause,
-  paid_hours: Pause?,
+  longest_hours: FewHours,
+  paid_hours: FewHours?,
 ) {
   var punches = List<Punch>(), expected = List<Moment>(), clock = moment("14 09:00")
   for at, (kind, hours, slip, second) in presses {
@@ -312,15 +304,11 @@ test "the longest break can be any length of time" {
   expect asked(punched, monday, members: `"longest_break": "99999999999999999:00"`).is_empty()
 }
 
-// Everything here is on the hour, within 16 hours. Rostered shifts have a first hour and a number
-// of hours, and may overlap. Each store has a shift that lasts throughout, but for a few stray
-// punches.
-type Store = mall | quay
+// Everything here is within 16 hours, across midnight, and rostered shifts may overlap. Each store
+// has a shift that lasts throughout, but for a few extra punches.
 type Hour = Int where 0 <= it <= 15
-type Plans = List<(Store, Hour, Pause, Standing)> where it.size <= 6
-type Strays = List<(Store, Kind, Hour)> where it.size <= 3
-
-fn at_hour(hour: Int) -> Moment { moment("14 18:00") + 1h * hour }
+type Plans = List<(Store, Hour, FewHours, Standing)> where it.size <= 6
+type ExtraPunches = List<(Store, Kind, Hour)> where it.size <= 3
 
 // Returns the end of the unrostered time that begins at this hour, if it has a shift on each side.
 fn end_of_time_off(plans: Plans, store: Store, start: Int) -> Int? {
@@ -345,32 +333,19 @@ fn is_one_stretch_of_work(punches: [Punch], store: Store, start: Moment, end: Mo
 
 test "all long work between rostered shifts is asked about, and no other work is" (
   plans: Plans,
-  strays: Strays,
-  longest_hours: Pause,
+  extras: ExtraPunches,
+  longest_hours: FewHours,
 ) {
-  // A stray punch takes the place of any other at its store and hour, so that none are tied.
-  var taps = Map<(Store, Int), Kind>()
+  // An extra punch takes the place of any other at its store and hour, so that none are tied.
+  var kinds = Map<(Store, Int), Kind>()
   for store in Store.all {
-    taps[(store, 0)] = :clock_in
-    taps[(store, 15)] = :clock_out
+    kinds[(store, 0)] = :clock_in
+    kinds[(store, 15)] = :clock_out
   }
 
-  for (store, kind, hour) in strays { taps[(store, hour)] = kind }
-  punches = taps.map((place, kind) => {
-    Punch { id: "{place}", store: place.0.name, kind, at: at_hour(place.1) }
-  })
-
-  var planned = List<Rostered>()
-  for at, (store, first, hours, standing) in plans {
-    slot = Slot {
-      id: "{at}",
-      store: store.name,
-      start: at_hour(first),
-      end: at_hour(first + hours),
-    }
-
-    planned.push(Rostered { slot, standing })
-  }
+  for (store, kind, hour) in extras { kinds[(store, hour)] = kind }
+  punches = from_evening.punches(kinds.map((place, kind) => (place.0, kind, place.1)))
+  planned = from_evening.roster(plans.map(each => GridShift(each)))
 
   given = Rules { ..rules_with(), longest_break: 1h * longest_hours }
   var expected = List<Text>()
@@ -378,10 +353,13 @@ test "all long work between rostered shifts is asked about, and no other work is
     for store in Store.all {
       end = end_of_time_off(plans, store, start) else continue
       if end - start <= longest_hours { continue }
-      if not is_one_stretch_of_work(punches, store, at_hour(start), at_hour(end)) { continue }
+      if not is_one_stretch_of_work(punches, store, from_evening.at(start), from_evening.at(end)) {
+        continue
+      }
+
       expected.push(
         "You were clocked in at {store.name} from "
-          + "{given.calendar.show_range(at_hour(start), at_hour(end))}, between two rostered shifts. "
+          + "{given.calendar.show_range(from_evening.at(start), from_evening.at(end))}, between two rostered shifts. "
           + "It's counted. Are punches missing?"
       )
     }

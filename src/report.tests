@@ -1,27 +1,9 @@
-import time
-import ./helpers { moment, punches_of, roster_of, rules_with }
-import ./history { Records, Worker }
+import ./helpers {
+  GridPunch, HourGrid, Store, date_of, history_after, moment, new_history, records_of, report_after,
+  rules_with,
+}
+import ./history { Records }
 import ./punches { Kind, Punch }
-
-fn new_history() -> History { History(Worker { clock: "ann", roster: "ann" }) }
-
-fn records_of(punched: Str, rostered: Str) -> Records {
-  Records {
-    punches: Map.of(punches_of(punched), punch => (punch.id, punch)),
-    roster: Map.of(roster_of(rostered), each => (each.slot.id, each)),
-  }
-}
-
-// Each run has its time and the punches that it found. They all find the same roster.
-fn history_after(runs: [(Str, Str)], rostered: Str) -> History {
-  var kept = new_history()
-  for (at, punched) in runs { kept.add_run(moment(at), records_of(punched, rostered)) }
-  kept
-}
-
-fn report_after(runs: [(Str, Str)], rostered: Str, members: Str = "") -> Text {
-  render(history_after(runs, rostered), rules_with(members))
-}
 
 const two_days: Str = "Mall 14 09:00 14 17:00 own, Mall 15 09:00 15 17:00 own"
 
@@ -892,8 +874,6 @@ test "the payslips' sections agree with a model, and the rest of the report is u
 
 // ## Leaving out earlier weeks
 
-fn date_of(text: Str) -> time.Date { time.Date.parse(text) else panic("that isn't a date") }
-
 fn three_weeks_since(date: Str, slips: Payslips? = none) -> Text {
   punched = "Northgate in 07 09:00, Northgate out 07 17:00, Mall in 09 09:00, Mall in 14 09:00, "
     + "Mall out 14 17:00, Quay in 17 09:00, Quay out 17 17:00, Mall in 22 09:00"
@@ -1270,22 +1250,19 @@ test "what an edit did to a shown week stays, even if the edit is left out" {
 
 // All of the records are in the small hours of Monday the 21st, when a week begins at 04:00. Each
 // run finds its own punches and rostered shifts, and the first sees those after 01:00 early.
-type Store = mall | quay
 type SmallHour = Int where 1 <= it <= 5
 type FoundPunches = List<(Store, Kind, SmallHour)> where it.size <= 5
 type FoundSlots = List<(Store, SmallHour)> where it.size <= 2
 type Findings = List<(FoundPunches, FoundSlots)> where 1 <= it.size <= 4
 
 fn history_finding(findings: Findings) -> History {
+  monday = HourGrid { start: moment("21 00:00") }
   var kept = new_history()
   for run, (punched, slots) in findings {
     rostered = slots.map(((store, hour)) => "{store} 21 0{hour}:00 21 0{hour + 1}:00 own")
     var found = records_of("", rostered.join(","))
-    for id, (store, kind, hour) in punched {
-      at = moment("21 0{hour}:00")
-      found.punches["{id}"] = Punch { id: "{id}", store: store.name, kind, at }
-    }
-
+    punches = monday.punches(punched.map(each => GridPunch(each)))
+    found.punches = Map.of(punches, punch => (punch.id, punch))
     kept.add_run(moment("{21 + run} 01:00"), found)
   }
 

@@ -1,4 +1,4 @@
-import ./helpers { roster_of }
+import ./helpers { FewHours, roster_of }
 
 fn shift() -> Slot { roster_of("Mall 14 09:00 14 17:00 own")[0].slot }
 
@@ -57,8 +57,7 @@ test "a chain of swaps ends with its last taker, in either order" (
 }
 
 // Each swap is Ann's to give or to take, and has its own idea of how long the shift is.
-type Hours = Int where 1 <= it <= 3
-type Offers = List<(Bool, SwapStatus, Hours)> where it.size <= 5
+type Offers = List<(Bool, SwapStatus, FewHours)> where it.size <= 5
 
 fn swaps_of(offers: Offers) -> List<Swap> {
   offers.map(((is_giver, status, hours)) => {

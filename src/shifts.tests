@@ -93,11 +93,11 @@ test "a punch that's missing between two ties makes no more than one gap" (steps
 }
 
 // Any punches at all, whether or not they make sense.
-type Taps = List<(Kind, Pause)> where it.size <= 8
+type CrowdedPunches = List<(Kind, Pause)> where it.size <= 8
 
-fn tapped(taps: [(Kind, Pause)], start: Moment) -> List<Punch> {
-  List.filled_by(taps.size, at => {
-    Punch { id: "{start} {at}", store: "A", kind: taps[at].0, at: start + 10m * taps[at].1 }
+fn punches_from(drawn: [(Kind, Pause)], start: Moment) -> List<Punch> {
+  List.filled_by(drawn.size, at => {
+    Punch { id: "{start} {at}", store: "A", kind: drawn[at].0, at: start + 10m * drawn[at].1 }
   })
 }
 
@@ -105,14 +105,18 @@ fn without_ids(punches: [Punch]) -> List<List<(Kind, Moment)>> {
   rebuild(punches, 16h).map(shift => shift.punches.map(punch => (punch.kind, punch.at)))
 }
 
-test "the punches' ids don't decide how they're paired" (taps: Taps) {
+test "the punches' ids don't decide how they're paired" (drawn: CrowdedPunches) {
   start = moment("14 09:00")
-  expect without_ids(tapped(taps, start)) == without_ids(tapped(taps.reversed(), start))
+  expect without_ids(punches_from(drawn, start))
+    == without_ids(punches_from(drawn.reversed(), start))
 }
 
-test "one day's punches don't decide how the next day's are paired" (first: Taps, second: Taps) {
-  monday = tapped(first, moment("14 09:00"))
-  tuesday = tapped(second, moment("15 09:00"))
+test "one day's punches don't decide how the next day's are paired" (
+  first: CrowdedPunches,
+  second: CrowdedPunches,
+) {
+  monday = punches_from(first, moment("14 09:00"))
+  tuesday = punches_from(second, moment("15 09:00"))
   expect without_ids(monday + tuesday) == without_ids(monday) + without_ids(tuesday)
 }
 

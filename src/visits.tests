@@ -1,5 +1,5 @@
-import ./helpers { moment, punches_of, roster_of }
-import ./punches { Kind, Punch }
+import ./helpers { FewHours, GridPunch, Store, from_morning, punches_of, roster_of }
+import ./punches { Kind }
 import ./roster { Standing }
 
 // Lists the ids of the rostered shifts that each clocked one was for.
@@ -22,45 +22,32 @@ test "a stray punch is for the rostered shift that it fits best" {
   expect matches("A in 14 06:59") == [""]
 }
 
-// Everything is on the hour, within a few hours, so shifts often touch, overlap or tie. The roster
-// is all at one store.
-type Store = mall | quay
+// Everything is within a few hours, and the roster is all at one store.
 type Hour = Int where 0 <= it <= 6
-type Hours = Int where 1 <= it <= 3
-type Taps = List<(Store, Kind, Hour)> where it.size <= 7
-type Plans = List<(Hour, Hours, Standing)> where it.size <= 4
+type DrawnPunches = List<(Store, Kind, Hour)> where it.size <= 7
+type Plans = List<(Hour, FewHours, Standing)> where it.size <= 4
 
-fn at_hour(hour: Int) -> Moment { moment("14 09:00") + 1h * hour }
-
-fn shifts_of(taps: Taps) -> List<Shift> {
-  punches = List.filled_by(taps.size, at => {
-    (store, kind, hour) = taps[at]
-    Punch { id: "{at}", store: store.name, kind, at: at_hour(hour) }
-  })
-
-  shifts.rebuild(punches, 16h)
+fn shifts_of(drawn: DrawnPunches) -> List<Shift> {
+  shifts.rebuild(from_morning.punches(drawn.map(each => GridPunch(each))), 16h)
 }
 
 fn roster_at_mall(plans: Plans) -> List<Rostered> {
-  List.filled_by(plans.size, at => {
-    (first, hours, standing) = plans[at]
-    slot = Slot { id: "{at}", store: "mall", start: at_hour(first), end: at_hour(first + hours) }
-    Rostered { slot, standing }
-  })
+  from_morning.roster(plans.map(((first, hours, standing)) => (Store.mall, first, hours, standing)))
 }
 
 // Whether the middle of any hour is within both.
 fn shares_an_hour(shift: Shift, slot: Slot) -> Bool {
-  shift.store() == slot.store and List.filled_by(9, hour => at_hour(hour) + 30m).any(middle => {
-    shift.first().at < middle < shift.last().at and slot.start < middle < slot.end
-  })
+  shift.store() == slot.store
+    and List.filled_by(9, hour => from_morning.at(hour) + 30m).any(middle => {
+      shift.first().at < middle < shift.last().at and slot.start < middle < slot.end
+    })
 }
 
 test "a shift of yours only loses a punch within it to another of yours that needs one" (
-  taps: Taps,
+  drawn: DrawnPunches,
   plans: Plans,
 ) {
-  (worked, planned) = (shifts_of(taps), roster_at_mall(plans))
+  (worked, planned) = (shifts_of(drawn), roster_at_mall(plans))
   matched = match_up(worked, planned)
   for each in planned {
     if not each.standing.is_yours or matched.any(visit => visit.rostered.has(each)) { continue }
@@ -80,10 +67,10 @@ fn preferring(choices: [Rostered], is_wanted: fn(Rostered) -> Bool) -> List<Rost
 }
 
 test "the rostered shifts that each clocked one was for agree with a model" (
-  taps: Taps,
+  drawn: DrawnPunches,
   plans: Plans,
 ) {
-  (worked, planned) = (shifts_of(taps), roster_at_mall(plans))
+  (worked, planned) = (shifts_of(drawn), roster_at_mall(plans))
   for at, visit in match_up(worked, planned) {
     var expected = planned.filter(each => shares_an_hour(visit.shift, each.slot))
     if expected.is_empty() {
