@@ -147,6 +147,9 @@ pub fn report_after(runs: [(Str, Str)], rostered: Str, members: Str = "") -> Tex
   report.render(history_after(runs, rostered), rules_with(members))
 }
 
+// Shortens each run of spaces to one.
+pub fn squeezed(line: Str) -> Text { line.words().list().join(" ") }
+
 // ## Questions
 
 pub fn questions_on(

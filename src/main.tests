@@ -9,7 +9,7 @@ import server/scenarios {
   Behavior, CommandResult, FakeResponse, PeerRequest, Peers, checkpoint, peer_address, read_file,
   run_command, wait, write_file, set_peer, set_peer_behavior,
 }
-import ./helpers { Store, moment, punches_of, roster_of }
+import ./helpers { Store, moment, punches_of, roster_of, squeezed }
 import ./punches { Kind, Punch }
 import ./roster { Standing }
 
@@ -117,9 +117,7 @@ fn section(result: CommandResult, title: Str) -> List<Text> {
   lines = result.stdout.lines()
   start = lines.find_where(line => line.starts_with(title)) else panic("there's no such section")
   body = lines[start + 1..]
-  body[..body.find_where(line => line.is_empty()) else body.size].map(
-    line => line.words().list().join(" ")
-  )
+  body[..body.find_where(line => line.is_empty()) else body.size].map(squeezed)
 }
 
 fn weeks(result: CommandResult) -> List<Text> { copy section(result, "Expected hours")[1..] }

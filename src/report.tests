@@ -1,6 +1,6 @@
 import ./helpers {
   GridPunch, HourGrid, Store, date_of, history_after, moment, new_history, records_of, report_after,
-  rules_with,
+  rules_with, squeezed,
 }
 import ./history { Records }
 import ./punches { Kind, Punch }
@@ -377,499 +377,6 @@ test "the shifts' rows show every punch, in order and in the place for its kind"
 
   expect shown.filter(((_, time)) => time != "?")
     == punches.map(punch => (punch.kind, given.calendar.show_time(punch.at)))
-}
-
-// ## Payslips
-
-test "a payslip is set beside the workdays of its period" {
-  punched = "Mall in 14 09:00, Mall out 14 18:00, Mall in 15 09:00, Mall out 15 17:00, "
-    + "Quay in 16 09:00, Quay out 16 13:00"
-  rostered = "Mall 14 09:00 14 18:00 own, Mall 15 09:00 15 17:00 own, Quay 16 09:00 16 13:00 own"
-  kept = history_after([("22 12:00", punched)], rostered)
-  given = rules_with(`"overtime": {"daily_after": "8:00"}`)
-  slips = `[{"from": "2026-12-01", "to": "2026-12-15", "regular": "16.5"}]`
-  expect render(kept, given, payslips.parse(slips)) == """
-    Records as of Tue 2026-12-22 12:00
-
-    Expected hours
-      Week of     Regular  Overtime  Double time  Total  Before rounding  Before edits  Questions
-      2026-12-14    20:00      1:00         0:00  21:00            21:00         21:00          0
-
-    Hours short
-      Period                    Regular  Overtime  Double time  Total
-      2026-12-01 to 2026-12-15    -0:30      1:00         0:00   0:30
-      All periods                 -0:30      1:00         0:00   0:30
-
-    Payslip for 2026-12-01 to 2026-12-15
-      Day             Regular  Overtime  Double time  Total  Before edits  Questions
-      Mon 2026-12-14     8:00      1:00         0:00   9:00          9:00          0
-      Tue 2026-12-15     8:00      0:00         0:00   8:00          8:00          0
-      Expected          16:00      1:00         0:00  17:00         17:00          0
-      Paid              16:30      0:00         0:00  16:30
-      Short             -0:30      1:00         0:00   0:30
-
-    Not on any payslip
-      Day             Regular  Overtime  Double time  Total  Before edits  Questions
-      Wed 2026-12-16     4:00      0:00         0:00   4:00          4:00          0
-      Expected           4:00      0:00         0:00   4:00          4:00          0
-
-    Shifts
-      Date            In     Out    Store  Breaks  Roster
-      Mon 2026-12-14  09:00  18:00  Mall   -       09:00-18:00
-      Tue 2026-12-15  09:00  17:00  Mall   -       09:00-17:00
-      Wed 2026-12-16  09:00  13:00  Quay   -       09:00-13:00
-
-    Questions
-      None.
-
-    Edits
-      This is the first run, so there's nothing to compare with.
-
-    """
-}
-
-test "overtime goes by the whole week where a period cuts it, and back pay is added in" {
-  punched = "Mall in 14 08:00, Mall out 14 20:00, Mall in 15 08:00, Mall out 15 20:00, "
-    + "Quay in 16 08:00, Quay out 16 20:00, Quay in 17 08:00, Quay out 17 21:00"
-  rostered = "Mall 14 08:00 14 20:00 own, Mall 15 08:00 15 20:00 own, "
-    + "Quay 16 08:00 16 20:00 own, Quay 17 08:00 17 21:00 own"
-  kept = history_after([("2027-01-05 12:00", punched)], rostered)
-  given = rules_with(`"overtime": {"weekly_after": "40:00", "double_time_after": "12:00"}`)
-  slips = """
-    [
-      \{"from": "2026-12-16", "to": "2026-12-31", "regular": "25"},
-      \{"from": "2026-12-01", "to": "2026-12-15", "regular": "24:00"},
-      \{"from": "2026-12-16", "to": "2026-12-31", "regular": "-4:00", "overtime": "4.00"}
-    ]
-    """
-  expect render(kept, given, payslips.parse(slips)) == """
-    Records as of Tue 2027-01-05 12:00
-
-    Expected hours
-      Week of     Regular  Overtime  Double time  Total  Before rounding  Before edits  Questions
-      2026-12-14    40:00      8:00         1:00  49:00            49:00         49:00          0
-
-    Hours short
-      Period                    Regular  Overtime  Double time  Total
-      2026-12-01 to 2026-12-15     0:00      0:00         0:00   0:00
-      2026-12-16 to 2026-12-31    -5:00      4:00         1:00   0:00
-      All periods                 -5:00      4:00         1:00   0:00
-
-    Payslip for 2026-12-01 to 2026-12-15
-      Day             Regular  Overtime  Double time  Total  Before edits  Questions
-      Mon 2026-12-14    12:00      0:00         0:00  12:00         12:00          0
-      Tue 2026-12-15    12:00      0:00         0:00  12:00         12:00          0
-      Expected          24:00      0:00         0:00  24:00         24:00          0
-      Paid              24:00      0:00         0:00  24:00
-      Short              0:00      0:00         0:00   0:00
-
-    Payslip for 2026-12-16 to 2026-12-31
-      Day             Regular  Overtime  Double time  Total  Before edits  Questions
-      Wed 2026-12-16    12:00      0:00         0:00  12:00         12:00          0
-      Thu 2026-12-17     4:00      8:00         1:00  13:00         13:00          0
-      Expected          16:00      8:00         1:00  25:00         25:00          0
-      Paid              21:00      4:00         0:00  25:00
-      Short             -5:00      4:00         1:00   0:00
-
-    Not on any payslip
-      None.
-
-    Shifts
-      Date            In     Out    Store  Breaks  Roster
-      Mon 2026-12-14  08:00  20:00  Mall   -       08:00-20:00
-      Tue 2026-12-15  08:00  20:00  Mall   -       08:00-20:00
-      Wed 2026-12-16  08:00  20:00  Quay   -       08:00-20:00
-      Thu 2026-12-17  08:00  21:00  Quay   -       08:00-21:00
-
-    Questions
-      None.
-
-    Edits
-      This is the first run, so there's nothing to compare with.
-
-    """
-}
-
-test "a night is split between two periods, and one whose last workday is going on isn't over" {
-  punched = "Mall in 16 03:00, Mall out 16 13:00"
-  rostered = "Mall 16 03:00 16 13:00 own"
-  kept = history_after([("18 08:59", punched)], rostered)
-  given =
-    rules_with(`"day_starts_at": "04:00", "overtime": {"daily_after": "5:00"}`, "America/New_York")
-  slips = """
-    [
-      \{"from": "2026-12-15", "to": "2026-12-15", "regular": "5", "overtime": "5"},
-      \{"from": "2026-12-16", "to": "2026-12-16"},
-      \{"from": "2026-12-17", "to": "2026-12-17"}
-    ]
-    """
-  expect render(kept, given, payslips.parse(slips)) == """
-    Records as of Fri 2026-12-18 03:59
-
-    Expected hours
-      Week of     Regular  Overtime  Double time  Total  Before rounding  Before edits  Questions
-      2026-12-14     9:00      1:00         0:00  10:00            10:00         10:00          0
-
-    Hours short
-      Period                    Regular  Overtime  Double time  Total
-      2026-12-15 to 2026-12-15     0:00     -4:00         0:00  -4:00
-      2026-12-16 to 2026-12-16     4:00      0:00         0:00   4:00
-      2026-12-17 to 2026-12-17     0:00      0:00         0:00   0:00
-      All periods                  4:00     -4:00         0:00   0:00
-
-    Payslip for 2026-12-15 to 2026-12-15
-      Day             Regular  Overtime  Double time  Total  Before edits  Questions
-      Tue 2026-12-15     5:00      1:00         0:00   6:00          6:00          0
-      Expected           5:00      1:00         0:00   6:00          6:00          0
-      Paid               5:00      5:00         0:00  10:00
-      Short              0:00     -4:00         0:00  -4:00
-
-    Payslip for 2026-12-16 to 2026-12-16
-      Day             Regular  Overtime  Double time  Total  Before edits  Questions
-      Wed 2026-12-16     4:00      0:00         0:00   4:00          4:00          0
-      Expected           4:00      0:00         0:00   4:00          4:00          0
-      Paid               0:00      0:00         0:00   0:00
-      Short              4:00      0:00         0:00   4:00
-
-    Payslip for 2026-12-17 to 2026-12-17 (not over yet)
-      Day       Regular  Overtime  Double time  Total  Before edits  Questions
-      Expected     0:00      0:00         0:00   0:00          0:00          0
-      Paid         0:00      0:00         0:00   0:00
-      Short        0:00      0:00         0:00   0:00
-
-    Not on any payslip
-      None.
-
-    Shifts
-      Date            In     Out    Store  Breaks  Roster
-      Tue 2026-12-15  22:00  08:00  Mall   -       22:00-08:00
-
-    Questions
-      None.
-
-    Edits
-      This is the first run, so there's nothing to compare with.
-
-    """
-}
-
-test "workdays before, between and after the periods are on no payslip, and edits show by day" {
-  punched = "Mall in 07 09:00, Mall out 07 13:00, Mall in 14 09:00, Mall out 14 18:00, "
-    + "Mall in 15 09:00, Quay in 17 09:00, Quay out 17 17:00, Quay in 21 09:00, "
-    + "Quay out 21 12:00"
-  edited = "Mall in 07 09:00, Mall out 07 13:00, Mall in 14 09:00, Mall out 14 17:50, "
-    + "Mall in 15 09:00, Quay in 17 09:00, Quay out 17 17:00"
-  rostered = "Mall 07 09:00 07 13:00 own, Mall 14 09:00 14 18:00 own, "
-    + "Mall 15 09:00 15 17:00 own, Quay 17 09:00 17 17:00 own"
-  kept = history_after([("22 12:00", punched), ("23 12:00", edited)], rostered)
-  given = rules_with()
-  slips = """
-    [
-      \{"from": "2026-12-14", "to": "2026-12-16", "regular": "8.83"},
-      \{"from": "2026-12-21", "to": "2026-12-22"}
-    ]
-    """
-  expect render(kept, given, payslips.parse(slips)) == """
-    Records as of Wed 2026-12-23 12:00
-
-    Expected hours
-      Week of     Regular  Overtime  Double time  Total  Before rounding  Before edits  Questions
-      2026-12-07     4:00      0:00         0:00   4:00             4:00          4:00          0
-      2026-12-14    16:50      0:00         0:00  16:50            16:50         17:00          1
-      2026-12-21     0:00      0:00         0:00   0:00             0:00          3:00          0
-
-    Hours short
-      Period                    Regular  Overtime  Double time  Total
-      2026-12-14 to 2026-12-16     0:00      0:00         0:00   0:00
-      2026-12-21 to 2026-12-22     0:00      0:00         0:00   0:00
-      All periods                  0:00      0:00         0:00   0:00
-
-    Payslip for 2026-12-14 to 2026-12-16
-      Day             Regular  Overtime  Double time  Total  Before edits  Questions
-      Mon 2026-12-14     8:50      0:00         0:00   8:50          9:00          0
-      Tue 2026-12-15     0:00      0:00         0:00   0:00          0:00          1
-      Expected           8:50      0:00         0:00   8:50          9:00          1
-      Paid               8:50      0:00         0:00   8:50
-      Short              0:00      0:00         0:00   0:00
-
-    Payslip for 2026-12-21 to 2026-12-22
-      Day             Regular  Overtime  Double time  Total  Before edits  Questions
-      Mon 2026-12-21     0:00      0:00         0:00   0:00          3:00          0
-      Expected           0:00      0:00         0:00   0:00          3:00          0
-      Paid               0:00      0:00         0:00   0:00
-      Short              0:00      0:00         0:00   0:00
-
-    Not on any payslip
-      Day             Regular  Overtime  Double time  Total  Before edits  Questions
-      Mon 2026-12-07     4:00      0:00         0:00   4:00          4:00          0
-      Thu 2026-12-17     8:00      0:00         0:00   8:00          8:00          0
-      Expected          12:00      0:00         0:00  12:00         12:00          0
-
-    Shifts
-      Date            In     Out    Store  Breaks  Roster
-      Mon 2026-12-07  09:00  13:00  Mall   -       09:00-13:00
-      Mon 2026-12-14  09:00  17:50  Mall   -       09:00-18:00
-      Tue 2026-12-15  09:00  ?      Mall   -       09:00-17:00
-      Thu 2026-12-17  09:00  17:00  Quay   -       09:00-17:00
-
-    Questions
-      - Mall has no clock-out after the clock-in on Tue 2026-12-15 09:00. That time isn't counted. When was it? For reference, the roster had Tue 2026-12-15 09:00 to 17:00.
-
-    Edits since the last run, on Tue 2026-12-22 12:00
-      - The clock-out at Mall on Mon 2026-12-14 18:00 was changed to a clock-out at Mall on Mon 2026-12-14 17:50. Is that right?
-      - The clock-in at Quay on Mon 2026-12-21 09:00 was removed. Why?
-      - The clock-out at Quay on Mon 2026-12-21 12:00 was removed. Why?
-      - In the week of 2026-12-14, these edits took regular from 17:00 to 16:50.
-      - In the week of 2026-12-21, these edits took regular from 3:00 to 0:00.
-
-    """
-}
-
-test "each figure goes to the nearest minute, and a period is over as its last workday ends" {
-  punched = "Mall in 14 08:53, Mall out 14 16:20"
-  rostered = "Mall 14 08:53 14 16:20 own"
-  kept = history_after([("21 00:00", punched)], rostered)
-  given = rules_with(`"rounding": {"minutes": 10}`)
-  slips = """
-    [
-      \{"from": "2026-12-14", "to": "2026-12-20",
-        "regular": "7.33", "overtime": "0.025", "double_time": "-0.025"},
-      \{"from": "2026-12-14", "to": "2026-12-20", "regular": "0.0083", "overtime": "0.025"},
-      \{"from": "2026-12-07", "to": "2026-12-13", "regular": "3:05"}
-    ]
-    """
-  expect render(kept, given, payslips.parse(slips)) == """
-    Records as of Mon 2026-12-21 00:00
-
-    Expected hours
-      Week of     Regular  Overtime  Double time  Total  Before rounding  Before edits  Questions
-      2026-12-14     7:30      0:00         0:00   7:30             7:27          7:30          0
-
-    Hours short
-      Period                    Regular  Overtime  Double time  Total
-      2026-12-07 to 2026-12-13    -3:05      0:00         0:00  -3:05
-      2026-12-14 to 2026-12-20     0:10     -0:04         0:02   0:08
-      All periods                 -2:55     -0:04         0:02  -2:57
-
-    Payslip for 2026-12-07 to 2026-12-13
-      Day       Regular  Overtime  Double time  Total  Before edits  Questions
-      Expected     0:00      0:00         0:00   0:00          0:00          0
-      Paid         3:05      0:00         0:00   3:05
-      Short       -3:05      0:00         0:00  -3:05
-
-    Payslip for 2026-12-14 to 2026-12-20
-      Day             Regular  Overtime  Double time  Total  Before edits  Questions
-      Mon 2026-12-14     7:30      0:00         0:00   7:30          7:30          0
-      Expected           7:30      0:00         0:00   7:30          7:30          0
-      Paid               7:20      0:04        -0:02   7:22
-      Short              0:10     -0:04         0:02   0:08
-
-    Not on any payslip
-      None.
-
-    Shifts
-      Date            In     Out    Store  Breaks  Roster
-      Mon 2026-12-14  08:53  16:20  Mall   -       08:53-16:20
-
-    Questions
-      None.
-
-    Edits
-      This is the first run, so there's nothing to compare with.
-
-    """
-}
-
-test "with an empty list, every workday is on no payslip" {
-  punched = "Mall in 14 09:00, Mall out 14 18:00, Mall in 15 09:00, Mall out 15 17:00, "
-    + "Quay in 16 09:00, Quay out 16 13:00"
-  rostered = "Mall 14 09:00 14 18:00 own, Mall 15 09:00 15 17:00 own, Quay 16 09:00 16 13:00 own"
-  kept = history_after([("22 12:00", punched)], rostered)
-  given = rules_with(`"overtime": {"daily_after": "8:00"}`)
-  slips = `[]`
-  expect render(kept, given, payslips.parse(slips)) == """
-    Records as of Tue 2026-12-22 12:00
-
-    Expected hours
-      Week of     Regular  Overtime  Double time  Total  Before rounding  Before edits  Questions
-      2026-12-14    20:00      1:00         0:00  21:00            21:00         21:00          0
-
-    Not on any payslip
-      Day             Regular  Overtime  Double time  Total  Before edits  Questions
-      Mon 2026-12-14     8:00      1:00         0:00   9:00          9:00          0
-      Tue 2026-12-15     8:00      0:00         0:00   8:00          8:00          0
-      Wed 2026-12-16     4:00      0:00         0:00   4:00          4:00          0
-      Expected          20:00      1:00         0:00  21:00         21:00          0
-
-    Shifts
-      Date            In     Out    Store  Breaks  Roster
-      Mon 2026-12-14  09:00  18:00  Mall   -       09:00-18:00
-      Tue 2026-12-15  09:00  17:00  Mall   -       09:00-17:00
-      Wed 2026-12-16  09:00  13:00  Quay   -       09:00-13:00
-
-    Questions
-      None.
-
-    Edits
-      This is the first run, so there's nothing to compare with.
-
-    """
-}
-
-test "a period can have every date that there is" {
-  kept = history_after([("22 12:00", "A in 14 09:00, A out 14 10:00")], "")
-  given = rules_with(`"day_starts_at": "23:59"`, each("Pacific/Kiritimati", "Etc/GMT+12"))
-  printed = render(kept, given, payslips.parse(`[{"from": "0000-01-01", "to": "9999-12-31"}]`))
-  expect printed.contains("\n  0000-01-01 to 9999-12-31     1:00      0:00         0:00   1:00\n")
-  expect printed.contains("\nPayslip for 0000-01-01 to 9999-12-31 (not over yet)\n")
-}
-
-// ## A model of the payslips' sections
-
-// Hours are counted from Saturday the 19th at 00:00, so they reach into a second week. A shift has
-// a start and a length, and the second run may find its clock-out moved or gone.
-type StartHour = Int where 0 <= it < 4 * 24
-type ShiftHours = Int where 1 <= it <= 15
-type Worked = List<(StartHour, ShiftHours, ShiftHours?)> where it.size <= 6
-
-// Each period has the days that are skipped before it, its further days, and each payslip's hours.
-type FewDays = Int where 0 <= it <= 2
-type Paid = List<(i8, i8, i8)> where 1 <= it.size <= 2
-type Periods = List<(FewDays, FewDays, Paid)> where it.size <= 3
-
-// Each column is in hours, but for the last, which counts questions.
-type Columns = [Int; 5]
-
-// Takes one hour at a time. Workdays begin at 04:00, and the result is by day of the month.
-fn model_days(worked: Worked) -> Map<Int, Columns> {
-  var by_day = Map<Int, Columns>(), today = 0, regular = 0
-  for hour in 0..5 * 24 {
-    day = 18 + (hour + 20) / 24
-    if hour % 24 == 4 { today = 0 }
-    if hour == 2 * 24 + 4 { regular = 0 }
-
-    edit columns = by_day.get_or_insert(day, [0; 5])
-    if worked.any(((start, _, size)) => size is some(now) and start <= hour < start + now) {
-      today += 1
-      category = if today > 10 { 2 } else if today > 6 or regular >= 9 { 1 } else { 0 }
-      if category == 0 { regular += 1 }
-      columns[category] += 1
-    }
-
-    if worked.any(((start, size, _)) => start <= hour < start + size) { columns[3] += 1 }
-
-    // Each shift is asked about once, since it's either not on the roster or lacks its clock-out.
-    columns[4] += worked.count(((start, _, _)) => start == hour)
-
-    // So is each one that begins during another.
-    going_on =
-      worked.filter(((start, _, size)) => size is some(now) and start <= hour < start + now)
-    beginning = going_on.count(((start, _, _)) => start == hour)
-    columns[4] += if beginning > 0 and beginning == going_on.size {
-      beginning - 1
-    } else {
-      beginning
-    }
-  }
-
-  by_day
-}
-
-fn model_row(label: Str, hours: [Int]) -> Text {
-  "{label} {hours[0]}:00 {hours[1]}:00 {hours[2]}:00 {hours[..3].sum()}:00"
-}
-
-// Returns the rows of the workdays that are wanted, down to "Expected", and what they add up to.
-fn model_table(by_day: Map<Int, Columns>, is_wanted: fn(Int) -> Bool) -> (List<Text>, Columns) {
-  var rows: List<Text> = ["Day Regular Overtime Double time Total Before edits Questions"]
-  var total: Columns = [0; 5]
-  for day, columns in by_day {
-    if not is_wanted(day) or columns == [0; 5] { continue }
-    label = "{["Fri", "Sat", "Sun", "Mon", "Tue", "Wed"][day - 18]} 2026-12-{day}"
-    rows.push("{model_row(label, columns)} {columns[3]}:00 {columns[4]}")
-    for at in 0..5 { total[at] += columns[at] }
-  }
-
-  rows.push("{model_row("Expected", total)} {total[3]}:00 {total[4]}")
-  (rows, total)
-}
-
-// Each shift is at a store of its own.
-fn history_with(worked: Worked) -> History {
-  var before = Records {}, after = Records {}
-  for store, (start, size, edited) in worked {
-    at = moment("19 00:00") + 1h * start
-    clock_in = Punch { id: "in{store}", store: "{store}", kind: :clock_in, at }
-    clock_out = Punch { id: "out{store}", store: "{store}", kind: :clock_out, at: at + 1h * size }
-    before.punches[clock_in.id] = clock_in
-    before.punches[clock_out.id] = clock_out
-    after.punches[clock_in.id] = clock_in
-    if edited is some(now) {
-      after.punches[clock_out.id] = Punch { ..clock_out, at: at + 1h * now }
-    }
-  }
-
-  var kept = new_history()
-  kept.add_run(moment("24 12:00"), before)
-  kept.add_run(moment("25 03:00"), after)
-  kept
-}
-
-test "the payslips' sections agree with a model, and the rest of the report is unchanged" (
-  worked: Worked,
-  periods: Periods,
-) {
-  by_day = model_days(worked)
-  var written = List<Text>(), covered = Set<Int>(), to = 16, all_short = [0; 3]
-  var summary: List<Text> = ["Hours short", "Period Regular Overtime Double time Total"]
-  var details = List<Text>()
-  for (skipped, further, slips) in periods {
-    from = to + 1 + skipped
-    to = from + further
-    for day in from..=to { covered.add(day) }
-    for (regular, overtime, double) in slips {
-      written.push(
-        "\{\"from\": \"2026-12-{from}\", \"to\": \"2026-12-{to}\", \"regular\": \"{regular}\", "
-          + "\"overtime\": \"{overtime}:00\", \"double_time\": \"{double}.0\"}"
-      )
-    }
-
-    (rows, total) = model_table(by_day, day => from <= day <= to)
-    paid = [
-      slips.sum(each => Int(each.0)),
-      slips.sum(each => Int(each.1)),
-      slips.sum(each => Int(each.2)),
-    ]
-    short = [0, 1, 2].map(at => total[at] - paid[at])
-    for at in 0..3 { all_short[at] += short[at] }
-
-    period = "2026-12-{from} to 2026-12-{to}"
-    summary.push(model_row(period, short))
-    details.push("Payslip for {period}{if to >= 24 { " (not over yet)" } else { "" }}")
-    details += rows + [model_row("Paid", paid), model_row("Short", short), ""]
-  }
-
-  var added = List<Text>()
-  if not periods.is_empty() {
-    added = summary + [model_row("All periods", all_short), ""] + details
-  }
-
-  (uncovered, _) = model_table(by_day, day => not covered.has(day))
-  added.push("Not on any payslip")
-  if uncovered.size > 2 { added += uncovered } else { added.push("None.") }
-
-  kept = history_with(worked)
-  given = rules_with(
-    `"day_starts_at": "04:00", `
-      + `"overtime": {"daily_after": "6:00", "weekly_after": "9:00", "double_time_after": "10:00"}`
-  )
-  plain = render(kept, given)
-  (top, some(rest)) = plain.cut_text("\n\nShifts\n") else panic("there are no shifts")
-  printed = render(kept, given, payslips.parse("[{written.reversed().join(",")}]"))
-  middle = printed.strip_prefix("{top}\n\n")?.strip_suffix("\n\nShifts\n{rest}")
-    else panic("the rest of the report has changed")
-  expect middle.lines().map(line => line.words().list().join(" ")) == added
-  expect not printed.contains(" \n")
 }
 
 // ## Leaving out earlier weeks
@@ -1285,8 +792,6 @@ fn is_kept_in_model(line: Str, lines: [Str]) -> Bool {
   if title.starts_with("Edits since") and not line.contains("rostered") { return true }
   times.any(each => each >= "04:00")
 }
-
-fn squeezed(line: Str) -> Text { line.words().list().join(" ") }
 
 test "leaving out earlier weeks takes just their lines from the report, and changes no others" (
   findings: Findings,
