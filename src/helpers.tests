@@ -95,6 +95,7 @@ pub fn roster_of(text: Str) -> List<Rostered> {
 
 pub type Store = mall | quay
 pub type FewHours = Int where 1 <= it <= 3
+pub type SeveralHours = Int where 1 <= it <= 8
 
 // A punch has its hour, and a rostered shift has its first hour and its length. Each test draws
 // the hours from a range of its own.
@@ -160,4 +161,12 @@ pub fn questions_on(
 ) -> List<Question> {
   worked = timesheet.shifts_until(now, punches, given)
   questions.ask(punches, SeenEarly(), visits.match_up(worked, planned), planned, now, given)
+}
+
+pub const nine_to_five: Str = "A 14 09:00 14 17:00 own"
+
+// Returns the text of each question.
+pub fn asked(punched: Str, rostered: Str, now: Str = "31 00:00", members: Str = "") -> List<Text> {
+  questions_on(punches_of(punched), roster_of(rostered), moment(now), rules_with(members))
+    .map(question => question.text)
 }

@@ -1,4 +1,4 @@
-import ./helpers { FewHours, GridPunch, Store, from_morning, punches_of, roster_of }
+import ./helpers { FewHours, GridPunch, Store, from_morning, punches_of, report_after, roster_of }
 import ./punches { Kind }
 import ./roster { Standing }
 
@@ -20,6 +20,73 @@ test "a stray punch is for the rostered shift that it fits best" {
   expect matches("A out 14 13:05") == ["s1"]
   expect matches("A break 14 15:00") == ["s2"]
   expect matches("A in 14 06:59") == [""]
+}
+
+test "a lone punch is set beside your own shift, if you have one there" {
+  punched = "Mall in 14 09:00, Mall in 15 09:20, Mall out 16 17:00, Mall in 17 08:55"
+  rostered = "Mall 14 09:00 14 13:00 given, Mall 14 09:00 14 17:00 taken, "
+    + "Mall 15 09:00 15 17:00 own, Mall 15 09:30 15 13:00 taking, "
+    + "Mall 16 09:00 16 17:00 given, Mall 16 13:00 16 17:00 taken, Mall 17 09:00 17 13:00 given"
+  expect report_after([("20 12:00", punched)], rostered) == """
+    Records as of Sun 2026-12-20 12:00
+
+    Expected hours
+      Week of     Regular  Overtime  Double time  Total  Before rounding  Before edits  Questions
+      2026-12-14     0:00      0:00         0:00   0:00             0:00          0:00          5
+
+    Shifts
+      Date            In     Out    Store  Breaks  Roster
+      Mon 2026-12-14  09:00  ?      Mall   -       09:00-17:00 (taken in a swap)
+      Tue 2026-12-15  09:20  ?      Mall   -       09:00-17:00
+      Wed 2026-12-16  ?      17:00  Mall   -       13:00-17:00 (taken in a swap)
+      Thu 2026-12-17  08:55  ?      Mall   -       09:00-13:00 (given away in a swap)
+
+    Questions
+      - Mall has no clock-out after the clock-in on Mon 2026-12-14 09:00. That time isn't counted. When was it? For reference, the roster had Mon 2026-12-14 09:00 to 17:00 (taken in a swap).
+      - You were rostered at Mall for Tue 2026-12-15 09:00 to 17:00, but weren't clocked in for 0:20 of it. Did you work that time?
+      - Mall has no clock-out after the clock-in on Tue 2026-12-15 09:20. That time isn't counted. When was it? The next punch there is beyond the longest_shift in your rules. For reference, the roster had Tue 2026-12-15 09:00 to 17:00.
+      - Mall has no clock-in before the clock-out on Wed 2026-12-16 17:00. That time isn't counted. When was it? For reference, the roster had Wed 2026-12-16 13:00 to 17:00 (taken in a swap).
+      - Mall has no clock-out after the clock-in on Thu 2026-12-17 08:55. That time isn't counted. When was it? For reference, the roster had Thu 2026-12-17 09:00 to 13:00 (given away in a swap).
+
+    Edits
+      This is the first run, so there's nothing to compare with.
+
+    """
+}
+
+test "a lone punch is set beside a shift that has no others, and then the nearest" {
+  punched = "Mall in 14 09:00, Mall out 14 12:58, Mall out 14 14:55, "
+    + "Mall in 15 11:15, Mall in 15 13:02, Mall out 15 17:00, Mall in 16 12:55"
+  rostered = "Mall 14 09:00 14 13:00 own, Mall 14 13:30 14 17:30 own, "
+    + "Mall 15 09:00 15 13:00 own, Mall 15 13:00 15 17:00 own, "
+    + "Mall 16 09:00 16 13:00 own, Mall 16 13:00 16 17:00 own"
+  expect report_after([("20 12:00", punched)], rostered) == """
+    Records as of Sun 2026-12-20 12:00
+
+    Expected hours
+      Week of     Regular  Overtime  Double time  Total  Before rounding  Before edits  Questions
+      2026-12-14     7:56      0:00         0:00   7:56             7:56          7:56          6
+
+    Shifts
+      Date            In     Out    Store  Breaks  Roster
+      Mon 2026-12-14  09:00  12:58  Mall   -       09:00-13:00
+      Mon 2026-12-14  ?      14:55  Mall   -       13:30-17:30
+      Tue 2026-12-15  11:15  ?      Mall   -       09:00-13:00
+      Tue 2026-12-15  13:02  17:00  Mall   -       13:00-17:00
+      Wed 2026-12-16  12:55  ?      Mall   -       13:00-17:00
+
+    Questions
+      - You were rostered at Mall for Mon 2026-12-14 13:30 to 17:30, but weren't clocked in for 2:35 of it. Did you work that time?
+      - Mall has no clock-in before the clock-out on Mon 2026-12-14 14:55. That time isn't counted. When was it? For reference, the roster had Mon 2026-12-14 13:30 to 17:30.
+      - You were rostered at Mall for Tue 2026-12-15 09:00 to 13:00, but weren't clocked in for 2:15 of it. Did you work that time?
+      - Mall has no clock-out after the clock-in on Tue 2026-12-15 11:15. That time isn't counted. When was it? For reference, the roster had Tue 2026-12-15 09:00 to 13:00.
+      - You were rostered at Mall for Wed 2026-12-16 09:00 to 13:00, but it has no punches. Nothing is counted. Did you work it?
+      - Mall has no clock-out after the clock-in on Wed 2026-12-16 12:55. That time isn't counted. When was it? For reference, the roster had Wed 2026-12-16 13:00 to 17:00.
+
+    Edits
+      This is the first run, so there's nothing to compare with.
+
+    """
 }
 
 // Everything is within a few hours, and the roster is all at one store.
