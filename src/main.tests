@@ -815,6 +815,14 @@ test "the last report can be printed again, with no calls and no change to the h
   })
 }
 
+test "a history that has no runs gives no report" {
+  with_services(() => {
+    write_file("kept/history.json", `{"worker": {"clock": "ann", "roster": "ann"}, "runs": []}`)
+    expect run_command("rules kept --offline")
+      == failed(4, "can't read the history: it has no runs")
+  })
+}
+
 // ## Payslips
 
 test "payslips add their sections, online or not, and change nothing else that's shown or saved" {

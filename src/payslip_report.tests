@@ -1,4 +1,4 @@
-import ./helpers { history_after, rules_with }
+import ./helpers { history_after, moment, records_of, rules_with }
 import ./payslips
 import ./report { render }
 
@@ -242,6 +242,57 @@ test "workdays before, between and after the periods are on no payslip, and edit
       - The clock-out at Quay on Mon 2026-12-21 12:00 was removed. Why?
       - In the week of 2026-12-14, these edits took regular from 17:00 to 16:50.
       - In the week of 2026-12-21, these edits took regular from 3:00 to 0:00.
+
+    """
+}
+
+test "the week and the workday both have every run's edits undone" {
+  own = "Mall 14 09:00 14 17:00 own"
+  var kept = history_after([("14 19:00", "Mall in 14 09:00, Mall out 14 18:00")], own)
+  kept.add_run(moment("15 12:00"), records_of("Mall in 14 09:00, Mall out 14 17:30", own))
+  with_break = "Mall in 14 09:00, Mall out 14 17:00, Mall break 14 12:00, Mall back 14 12:30:05"
+  kept.add_run(moment("21 12:00"), records_of(with_break, "Mall 14 09:00 14 17:00 given"))
+  given = rules_with(`"overtime": {"daily_after": "8:00"}`)
+  slips = `[{"from": "2026-12-14", "to": "2026-12-20", "regular": "7"}]`
+  expect render(kept, given, payslips.parse(slips)) == """
+    Records as of Mon 2026-12-21 12:00
+
+    Expected hours
+      Week of     Regular  Overtime  Double time  Total  Before rounding  Before edits  Questions
+      2026-12-14     7:30      0:00         0:00   7:30             7:30          9:00          1
+
+    Hours short
+      Period                    Regular  Overtime  Double time  Total
+      2026-12-14 to 2026-12-20     0:30      0:00         0:00   0:30
+      All periods                  0:30      0:00         0:00   0:30
+
+    Payslip for 2026-12-14 to 2026-12-20
+      Day             Regular  Overtime  Double time  Total  Before edits  Questions
+      Mon 2026-12-14     7:30      0:00         0:00   7:30          9:00          1
+      Expected           7:30      0:00         0:00   7:30          9:00          1
+      Paid               7:00      0:00         0:00   7:00
+      Short              0:30      0:00         0:00   0:30
+
+    Not on any payslip
+      None.
+
+    Shifts
+      Date            In     Out    Store  Breaks       Roster
+      Mon 2026-12-14  09:00  17:00  Mall   12:00-12:30  09:00-17:00 (given away in a swap)
+
+    Questions
+      - Your shift at Mall from Mon 2026-12-14 09:00 isn't on your roster (given away in a swap). It's counted. Does payroll know that you worked it?
+
+    Edits since the last run, on Tue 2026-12-15 12:00
+      - The clock-out at Mall on Mon 2026-12-14 17:30 was changed to a clock-out at Mall on Mon 2026-12-14 17:00. Is that right?
+      - A break start at Mall on Mon 2026-12-14 12:00 was added afterward. Is it right?
+      - A break end at Mall on Mon 2026-12-14 12:30 and 5 s was added afterward. Is it right?
+      - Your rostered shift at Mall for Mon 2026-12-14 09:00 to 17:00 is no longer yours (given away in a swap). Did you know?
+      - In the week of 2026-12-14, these edits took regular from 8:00 to 7:30 and overtime from 0:30 to 0:00.
+
+    Earlier edits, noticed on Tue 2026-12-15 12:00
+      - The clock-out at Mall on Mon 2026-12-14 18:00 was changed to a clock-out at Mall on Mon 2026-12-14 17:30. Is that right?
+      - In the week of 2026-12-14, these edits took overtime from 1:00 to 0:30.
 
     """
 }

@@ -23,6 +23,42 @@ test "at one time, the other questions come first, then a break, time off and an
   ]
 }
 
+test "at one time, an overlap comes first, then each shift's questions, and then the roster's" {
+  punched = "Mall in 14 12:00, Mall out 14 17:00, Quay break 14 12:00, Quay back 14 15:00, "
+    + "Quay out 14 16:00, Dock in 14 11:30, Dock out 14 12:30"
+  rostered = "Mall 14 09:00 14 12:00 own, Mall 14 17:00 14 20:00 own, Dock 14 12:00 14 13:00 own"
+  expect report_after([("14 11:00", "Mall in 14 12:00"), ("20 12:00", punched)], rostered) == """
+    Records as of Sun 2026-12-20 12:00
+
+    Expected hours
+      Week of     Regular  Overtime  Double time  Total  Before rounding  Before edits  Questions
+      2026-12-14     5:30      0:00         0:00   5:30             5:30          5:30         11
+
+    Shifts
+      Date            In     Out    Store  Breaks       Roster
+      Mon 2026-12-14  11:30  12:30  Dock   -            12:00-13:00
+      Mon 2026-12-14  12:00  17:00  Mall   -            -
+      Mon 2026-12-14  ?      16:00  Quay   12:00-15:00  -
+
+    Questions
+      - You were rostered at Mall for Mon 2026-12-14 09:00 to 12:00, but it has no punches. Nothing is counted. Did you work it?
+      - You were clocked in at both Dock and Mall from Mon 2026-12-14 12:00 to 12:30. That time is counted once. Where were you?
+      - Your shift at Mall from Mon 2026-12-14 12:00 isn't on your roster. It's counted. Does payroll know that you worked it?
+      - Quay has no clock-in before the break start on Mon 2026-12-14 12:00. That time isn't counted. When was it?
+      - Your shift at Quay from Mon 2026-12-14 12:00 isn't on your roster. It's counted. Does payroll know that you worked it?
+      - You were rostered at Dock for Mon 2026-12-14 12:00 to 13:00, but weren't clocked in for 0:30 of it. Did you work that time?
+      - Your break at Quay from Mon 2026-12-14 12:00 to 15:00 lasted 3:00. It's unpaid. Are punches missing?
+      - You were clocked in at Mall from Mon 2026-12-14 12:00 to 17:00, between two rostered shifts. It's counted. Are punches missing?
+      - Mall has a clock-in on Mon 2026-12-14 12:00, which was already there on Mon 2026-12-14 11:00. Who entered it?
+      - You were clocked in at both Mall and Quay from Mon 2026-12-14 15:00 to 16:00. That time is counted once. Where were you?
+      - You were rostered at Mall for Mon 2026-12-14 17:00 to 20:00, but it has no punches. Nothing is counted. Did you work it?
+
+    Edits since the last run, on Mon 2026-12-14 11:00
+      None.
+
+    """
+}
+
 // ## Being clocked in at two stores at once
 
 test "being clocked in at two stores at once is asked about" {

@@ -1,4 +1,4 @@
-import ./helpers { moment, report_after, rules_with }
+import ./helpers { history_after, moment, report_after, rules_with }
 import ./punches { Kind, Punch }
 
 test "a break that lacks a punch is shown, even if it's still going on" {
@@ -23,6 +23,32 @@ test "a break that lacks a punch is shown, even if it's still going on" {
       - Mall has no break end after the break start on Mon 2026-12-14 12:00 and before the clock-out on Mon 2026-12-14 17:00. That time isn't counted. When was it? For reference, the roster had Mon 2026-12-14 09:00 to 17:00.
       - Mall has no break start after the clock-in on Tue 2026-12-15 09:00 and before the break end on Tue 2026-12-15 12:30. That time isn't counted. When was it? For reference, the roster had Tue 2026-12-15 09:00 to 17:00.
       - Mall has no break end and clock-out after the break start on Wed 2026-12-16 12:00. That time isn't counted. Were you still at work on Wed 2026-12-16 12:10? For reference, the roster had Wed 2026-12-16 09:00 to 17:00.
+
+    Edits
+      This is the first run, so there's nothing to compare with.
+
+    """
+}
+
+test "a night when the clocks go back has an extra hour, and its repeated times have their zones" {
+  punched = "Quay in 2026-11-01 02:00, Quay break 2026-11-01 05:45, Quay back 2026-11-01 06:15, "
+    + "Quay out 2026-11-01 11:00"
+  rostered = "Quay 2026-11-01 02:00 2026-11-01 11:00 giving"
+  kept = history_after([("2026-11-02 17:00", punched)], rostered)
+  expect render(kept, rules_with(`"week_starts_on": "sunday"`, "America/New_York")) == """
+    Records as of Mon 2026-11-02 12:00
+
+    Expected hours
+      Week of     Regular  Overtime  Double time  Total  Before rounding  Before edits  Questions
+      2026-10-25     2:00      0:00         0:00   2:00             2:00          2:00          0
+      2026-11-01     6:30      0:00         0:00   6:30             6:30          6:30          0
+
+    Shifts
+      Date            In     Out    Store  Breaks               Roster
+      Sat 2026-10-31  22:00  06:00  Quay   01:45 EDT-01:15 EST  22:00-06:00 (a swap to give it away isn't approved)
+
+    Questions
+      None.
 
     Edits
       This is the first run, so there's nothing to compare with.

@@ -89,6 +89,55 @@ test "a lone punch is set beside a shift that has no others, and then the neares
     """
 }
 
+test "a lone punch goes to your own shift that has others, before a nearer one that isn't yours" {
+  punched = "Mall in 14 09:00, Mall out 14 12:58, Mall out 14 14:55"
+  rostered = "Mall 14 09:00 14 13:00 own, Mall 14 13:30 14 15:00 taking"
+  expect report_after([("20 12:00", punched)], rostered) == """
+    Records as of Sun 2026-12-20 12:00
+
+    Expected hours
+      Week of     Regular  Overtime  Double time  Total  Before rounding  Before edits  Questions
+      2026-12-14     3:58      0:00         0:00   3:58             3:58          3:58          1
+
+    Shifts
+      Date            In     Out    Store  Breaks  Roster
+      Mon 2026-12-14  09:00  12:58  Mall   -       09:00-13:00
+      Mon 2026-12-14  ?      14:55  Mall   -       09:00-13:00
+
+    Questions
+      - Mall has no clock-in before the clock-out on Mon 2026-12-14 14:55. That time isn't counted. When was it? For reference, the roster had Mon 2026-12-14 09:00 to 13:00.
+
+    Edits
+      This is the first run, so there's nothing to compare with.
+
+    """
+}
+
+test "a shift that was clocked at another store doesn't keep a lone punch from a rostered one" {
+  punched = "Mall in 14 12:55, Quay in 14 14:00, Quay out 14 16:00"
+  rostered = "Mall 14 09:00 14 13:00 own, Mall 14 13:00 14 17:00 own, Quay 14 14:00 14 16:00 own"
+  expect report_after([("20 12:00", punched)], rostered) == """
+    Records as of Sun 2026-12-20 12:00
+
+    Expected hours
+      Week of     Regular  Overtime  Double time  Total  Before rounding  Before edits  Questions
+      2026-12-14     2:00      0:00         0:00   2:00             2:00          2:00          2
+
+    Shifts
+      Date            In     Out    Store  Breaks  Roster
+      Mon 2026-12-14  12:55  ?      Mall   -       13:00-17:00
+      Mon 2026-12-14  14:00  16:00  Quay   -       14:00-16:00
+
+    Questions
+      - You were rostered at Mall for Mon 2026-12-14 09:00 to 13:00, but it has no punches. Nothing is counted. Did you work it?
+      - Mall has no clock-out after the clock-in on Mon 2026-12-14 12:55. That time isn't counted. When was it? For reference, the roster had Mon 2026-12-14 13:00 to 17:00.
+
+    Edits
+      This is the first run, so there's nothing to compare with.
+
+    """
+}
+
 // Everything is within a few hours, and the roster is all at one store.
 type Hour = Int where 0 <= it <= 6
 type DrawnPunches = List<(Store, Kind, Hour)> where it.size <= 7

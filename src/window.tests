@@ -256,6 +256,29 @@ test "a punch that was seen early is asked about, even if its week is left out" 
     """
 }
 
+test "a settled week's early punch and new edit to a punch are shown, but not its edit to the roster" {
+  punched = "Mall in 14 09:00, Mall out 14 17:00"
+  var kept = history_after([("14 12:00", punched)], "Mall 14 09:00 14 17:00 own")
+  kept.add_run(moment("22 12:00"), records_of("Mall in 14 10:00, Mall out 14 17:00", ""))
+  expect render(kept, rules_with(), since: date_of("2026-12-21")) == """
+    Records as of Tue 2026-12-22 12:00
+    Showing the weeks from 2026-12-21
+
+    Expected hours
+      None.
+
+    Shifts
+      None.
+
+    Questions
+      - Mall has a clock-out on Mon 2026-12-14 17:00, which was already there on Mon 2026-12-14 12:00. Who entered it?
+
+    Edits since the last run, on Mon 2026-12-14 12:00
+      - The clock-in at Mall on Mon 2026-12-14 09:00 was changed to a clock-in at Mall on Mon 2026-12-14 10:00. Is that right?
+
+    """
+}
+
 test "a punch that's still to come in an earlier week is asked about if it's over five minutes off" {
   (now, is_asked) = each(("14 16:54:59", true), ("14 16:55", false))
   kept = history_after([(now, "Mall in 14 09:00, Mall out 14 17:00")], "")

@@ -73,6 +73,33 @@ test "a shift that's too long to pair says which rule to change" {
   expect asked("A break 14 06:00, A out 14 23:00", "")[0].ends_with("When was it?")
 }
 
+test "a clock-out is missing if it's a minute beyond the longest shift, or still to come" {
+  punched = "Mall in 14 06:00, Mall out 14 22:01, Quay in 15 09:00, Quay out 15 17:00"
+  expect report_after([("15 12:00", punched)], "Quay 15 09:00 15 17:00 taking") == """
+    Records as of Tue 2026-12-15 12:00
+
+    Expected hours
+      Week of     Regular  Overtime  Double time  Total  Before rounding  Before edits  Questions
+      2026-12-14     0:00      0:00         0:00   0:00             0:00          0:00          4
+
+    Shifts
+      Date            In     Out    Store  Breaks  Roster
+      Mon 2026-12-14  06:00  ?      Mall   -       -
+      Mon 2026-12-14  ?      22:01  Mall   -       -
+      Tue 2026-12-15  09:00  ?      Quay   -       09:00-17:00 (a swap to take it isn't approved)
+
+    Questions
+      - Mall has no clock-out after the clock-in on Mon 2026-12-14 06:00. That time isn't counted. When was it? The next punch there is beyond the longest_shift in your rules.
+      - Mall has no clock-in before the clock-out on Mon 2026-12-14 22:01. That time isn't counted. When was it?
+      - Quay has no clock-out after the clock-in on Tue 2026-12-15 09:00. That time isn't counted. Were you still at work on Tue 2026-12-15 12:00? For reference, the roster had Tue 2026-12-15 09:00 to 17:00 (a swap to take it isn't approved).
+      - Quay has a clock-out on Tue 2026-12-15 17:00, which is still to come. It isn't counted. Who entered it?
+
+    Edits
+      This is the first run, so there's nothing to compare with.
+
+    """
+}
+
 test "the rules say how long a shift can be" {
   short = `"longest_shift": "7:59"`
   expect asked("A in 14 09:00, A out 14 17:00", nine_to_five, members: short).size == 2
