@@ -20,6 +20,8 @@ pub fn Hours.minutes_in(self, category: Category) -> Int {
   }
 }
 
+pub fn Hours.total(self) -> Int { @regular + @overtime + @double_time }
+
 pub fn Hours.add(edit self, other: Hours) {
   @regular += other.regular
   @overtime += other.overtime

@@ -1,52 +1,46 @@
-// Lays out the comparison with the payslips, as tables.
-import unicode
+// Lays out the comparison with the payslips.
+import time
 import zone
 import ./comparison { Balance, Comparison, Expected }
 import ./days { Tally }
-import ./hours { Hours }
-import ./length { Length }
-import ./pay { Category }
+import ./layout { figures_table, hours_cells, hours_heading, section, tally_cells, tally_heading }
 
-pub fn hours_short(compared: Comparison) -> Text {
-  var rows: List<List<Text>> = [hours_heading("Period")]
-  for balance in compared.balances { rows.push(hours_row("{balance.period}", balance.short)) }
-  rows.push(hours_row("All periods", compared.short))
-  lay_out(rows)
+// `today` is the workday of the last run.
+pub fn sections(compared: Comparison, today: time.Date) -> List<Text> {
+  var parts = List<Text>()
+  if not compared.balances.is_empty() { parts.push(hours_short(compared)) }
+  parts += compared.balances.map(balance => payslip(balance, today))
+  parts.push(on_no_payslip(compared.on_no_payslip))
+  parts
 }
 
-pub fn payslip(balance: Balance) -> Text {
-  settled = [hours_row("Paid", balance.paid), hours_row("Short", balance.short)]
-  lay_out(expected_rows(balance.expected) + settled)
+fn hours_short(compared: Comparison) -> Text {
+  var rows = compared.balances.map(balance => hours_cells("{balance.period}", balance.short))
+  rows.push(hours_cells("All periods", compared.short))
+  section("Hours short", figures_table(hours_heading("Period"), rows))
 }
 
-pub fn on_no_payslip(expected: Expected) -> Text {
-  if expected.days.is_empty() { "" } else { lay_out(expected_rows(expected)) }
+fn payslip(balance: Balance, today: time.Date) -> Text {
+  note = if balance.period.to >= today { " (not over yet)" } else { "" }
+  settled = [hours_cells("Paid", balance.paid), hours_cells("Short", balance.short)]
+  section("Payslip for {balance.period}{note}", days_table(balance.expected, settled))
 }
 
-fn expected_rows(expected: Expected) -> List<List<Text>> {
-  var rows: List<List<Text>> = [hours_heading("Day") + ["Before edits", "Questions"]]
-  for day in expected.days {
-    rows.push(tally_row(zone.format("%a %F", day.date.start_of_day()), day.tally))
-  }
-
-  rows.push(tally_row("Expected", expected.total))
-  rows
+fn on_no_payslip(expected: Expected) -> Text {
+  section(
+    "Not on any payslip",
+    if expected.days.is_empty() { "" } else { days_table(expected, []) },
+  )
 }
 
-fn tally_row(label: Str, tally: Tally) -> List<Text> {
-  hours_row(label, tally.hours) + ["{Length { minutes: tally.before_edits }}", "{tally.questions}"]
+fn days_table(expected: Expected, last_rows: [List<Text>]) -> Text {
+  var rows =
+    expected.days.map(day => day_row(zone.format("%a %F", day.date.start_of_day()), day.tally))
+  rows.push(day_row("Expected", expected.total))
+  rows.extend(last_rows)
+  figures_table(hours_heading("Day") + tally_heading, rows)
 }
 
-fn hours_heading(label: Str) -> List<Text> {
-  ["{label}"] + Category.all.map(category => "{category.title}") + ["Total"]
-}
-
-fn hours_row(label: Str, hours: Hours) -> List<Text> {
-  figures = Category.all.map(category => hours.minutes_in(category))
-  ["{label}"] + (figures + [figures.sum()]).map(minutes => "{Length { minutes }}")
-}
-
-// The first row is the heading, and the first column has the labels.
-fn lay_out(rows: [List<Text>]) -> Text {
-  unicode.format_table(rows, rows[0].map(title => if title == rows[0][0] { :left } else { :right }))
+fn day_row(label: Str, tally: Tally) -> List<Text> {
+  hours_cells(label, tally.hours) + tally_cells(tally)
 }

@@ -1,22 +1,21 @@
 // Lays out what the command prints.
-import printf
 import unicode
 import ./calendar { Calendar, WorkDate }
-import ./comparison { Comparison }
+import ./comparison
 import ./days
 import ./edit_report
 import ./edits { Revision }
 import ./history { History }
-import ./length { Length }
-import ./pay { Category }
+import ./layout { bullets, section }
 import ./payslip_report
 import ./payslips { Payslips }
-import ./questions { Question }
+import ./questions
 import ./rounding { Rounding }
 import ./rules { Rules }
 import ./shifts { Shift, Stretch }
 import ./timesheet { Timesheet }
 import ./visits { Visit }
+import ./weeks { Week }
 import ./window { Window }
 
 // Reports on the records as the last run found them.
@@ -49,13 +48,18 @@ pub fn render(
   })
 
   sheets = edits.timesheets(revisions, latest.punches, now, rules)
+  unrounded = Timesheet(worked, Rules { ..rules, rounding: Rounding { minutes: 1 } })
+  by_week = weeks.tally(Timesheet(worked, rules), unrounded, sheets[0], asked, rules.calendar)
   shown = Window(since, rules.calendar)
   var sections: List<Text> = [
     opening(now, shown, rules.calendar),
-    section("Expected hours", weeks_table(worked, sheets[0], asked, shown, rules)),
+    section("Expected hours", weeks_table(by_week.filter(week => shown.has_week(week.date)))),
   ]
 
-  if compared is some(found) { sections += payslip_sections(found, now, rules.calendar) }
+  if compared is some(found) {
+    sections += payslip_report.sections(found, rules.calendar.date_at(now))
+  }
+
   sections += [
     section("Shifts", shifts_table(shown.visits(matched), rules)),
     section("Questions", bullets(shown.questions(asked).map(question => question.text))),
@@ -71,61 +75,17 @@ fn opening(now: Moment, shown: Window, calendar: Calendar) -> Text {
   lines
 }
 
-fn section(title: Str, body: Str) -> Text {
-  lines = if body.is_empty() { ["None."] } else { body.lines() }
-  "{title}\n{lines.map(line => "  {line}\n").join("")}"
-}
+fn weeks_table(listed: [Week]) -> Text {
+  if listed.is_empty() { return "" }
 
-// The items may hold text from a service, which mustn't be able to control the terminal.
-fn bullets(items: [Text]) -> Text {
-  items.map(item => "- {printf.replace_control_chars(item)}\n").join("")
-}
+  rows = listed.map(week => {
+    layout.hours_cells("{week.date}", week.tally.hours)
+      + [layout.length_cell(week.before_rounding)]
+      + layout.tally_cells(week.tally)
+  })
 
-fn weeks_table(
-  worked: [Shift],
-  unedited: Timesheet,
-  asked: [Question],
-  shown: Window,
-  rules: Rules,
-) -> Text {
-  expected = Timesheet(worked, rules)
-  unrounded = Timesheet(worked, Rules { ..rules, rounding: Rounding { minutes: 1 } })
-  asked_in = asked.group_by(question => rules.calendar.week_at(question.at))
-  weeks = Set.of(expected.weeks() + unrounded.weeks() + unedited.weeks() + asked_in.keys())
-    .keys()
-    .filter(week => shown.has_week(week))
-    .sorted()
-  if weeks.is_empty() { return "" }
-
-  var heading: List<Text> = ["Week of"]
-  heading += Category.all.map(category => "{category.title}")
-  heading += ["Total", "Before rounding", "Before edits", "Questions"]
-
-  var rows: List<List<Text>> = [heading]
-  for week in weeks {
-    var minutes = Category.all.map(category => expected.minutes_in(week, category))
-    minutes += [expected.total(week), unrounded.total(week), unedited.total(week)]
-    hours = minutes.map(count => "{Length { minutes: count }}")
-    rows.push(["{week}"] + hours + ["{asked_in.get(week)?.size else 0}"])
-  }
-
-  unicode.format_table(rows, heading.map(title => if title == heading[0] { :left } else { :right }))
-}
-
-fn payslip_sections(compared: Comparison, now: Moment, calendar: Calendar) -> List<Text> {
-  var sections = List<Text>()
-  if not compared.balances.is_empty() {
-    sections.push(section("Hours short", payslip_report.hours_short(compared)))
-  }
-
-  today = calendar.date_at(now)
-  for balance in compared.balances {
-    note = if balance.period.to >= today { " (not over yet)" } else { "" }
-    sections.push(section("Payslip for {balance.period}{note}", payslip_report.payslip(balance)))
-  }
-
-  sections.push(section("Not on any payslip", payslip_report.on_no_payslip(compared.on_no_payslip)))
-  sections
+  heading = layout.hours_heading("Week of") + ["Before rounding"] + layout.tally_heading
+  layout.figures_table(heading, rows)
 }
 
 fn shifts_table(matched: [Visit], rules: Rules) -> Text {

@@ -3,6 +3,7 @@ part proofs/timesheet
 
 import time
 import ./calendar { Minute, Span, minute_of }
+import ./hours { Hours }
 import ./pay { Category, Slice }
 import ./punches { Punch }
 import ./rules { Rules }
@@ -67,6 +68,17 @@ pub fn Timesheet.total(self, week: time.Date) -> Int {
     == @slices.sum(slice => if slice.week == week { slice.span.end - slice.span.start } else { 0 })
 
   Category.all.sum(category => @minutes_in(week, category))
+}
+
+pub fn Timesheet.hours_in(self, week: time.Date) -> Hours {
+  claim every category: Category { result.minutes_in(category) == @minutes_in(week, category) }
+  claim result.total() == @total(week)
+
+  Hours {
+    regular: @minutes_in(week, :regular),
+    overtime: @minutes_in(week, :overtime),
+    double_time: @minutes_in(week, :double_time),
+  }
 }
 
 fn add_up(slices: [Slice]) -> Timesheet {
