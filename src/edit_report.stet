@@ -1,24 +1,37 @@
 // Puts edits into words.
 import ./calendar { Calendar }
-import ./edits { PunchEdit, Revision, RosterEdit }
+import ./edits { Effect, PunchEdit, RosterEdit, WeekChange }
+import ./layout { bullets, section }
 import ./length { Length }
 import ./pay { Category }
 import ./punches { Punch }
 import ./roster { Slot }
-import ./timesheet { Timesheet }
-import ./window { Window }
 
-// Returns a line for each edit, and then one for each shown week whose hours they changed.
-pub fn describe(
-  revision: Revision,
-  before: Timesheet,
-  after: Timesheet,
-  shown: Window,
-  calendar: Calendar,
-) -> List<Text> {
-  revision.punches.map(change => about_punch(change, calendar))
-    + revision.roster.map(change => about_roster(change, calendar))
-    + about_hours(before, after, shown)
+// Earlier edits stay in every report, newest first, so that one which was missed isn't lost. The
+// last of the effects is the latest run's.
+pub fn sections(effects: [Effect], calendar: Calendar) -> List<Text> {
+  if effects.is_empty() {
+    return [section("Edits", "This is the first run, so there's nothing to compare with.")]
+  }
+
+  var parts = List<Text>()
+  for at, effect in reverse effects {
+    title = if at == effects.size - 1 {
+      "Edits since the last run, on {calendar.show(effect.revision.since)}"
+    } else {
+      "Earlier edits, noticed on {calendar.show(effect.revision.noticed)}"
+    }
+
+    parts.push(section(title, bullets(describe(effect, calendar))))
+  }
+
+  parts
+}
+
+fn describe(effect: Effect, calendar: Calendar) -> List<Text> {
+  effect.revision.punches.map(change => about_punch(change, calendar))
+    + effect.revision.roster.map(change => about_roster(change, calendar))
+    + effect.weeks.map(about_hours)
 }
 
 fn about_punch(change: PunchEdit, calendar: Calendar) -> Text {
@@ -61,17 +74,12 @@ fn place_and_time(slot: Slot, calendar: Calendar) -> Text {
   "{slot.store} for {show_exactly(slot.start, calendar)} to {show_exactly(slot.end, calendar)}"
 }
 
-fn about_hours(before: Timesheet, after: Timesheet, shown: Window) -> List<Text> {
-  Set.of(before.weeks() + after.weeks()).keys().sorted().filter_map(week => {
-    if not shown.has_week(week) { return none }
-
-    differences = Category.all.filter_map(category => {
-      was = Length { minutes: before.minutes_in(week, category) }
-      now = Length { minutes: after.minutes_in(week, category) }
-      if was == now { none } else { "{category.title.lower_ascii()} from {was} to {now}" }
-    })
-
-    if differences.is_empty() { return none }
-    "In the week of {week}, these edits took {differences.join(" and ")}."
+fn about_hours(change: WeekChange) -> Text {
+  differences = Category.all.filter_map(category => {
+    was = Length { minutes: change.before.minutes_in(category) }
+    now = Length { minutes: change.after.minutes_in(category) }
+    if was == now { none } else { "{category.title.lower_ascii()} from {was} to {now}" }
   })
+
+  "In the week of {change.week}, these edits took {differences.join(" and ")}."
 }

@@ -1,5 +1,7 @@
 // Finds what was changed after the fact, and what that did to the hours.
+import time
 import ./history { History, Records, last_seen }
+import ./hours { Hours }
 import ./punches { Punch }
 import ./roster { Rostered }
 import ./rules { Rules }
@@ -103,10 +105,42 @@ fn roster_edits(
   })
 }
 
+pub data WeekChange { week: time.Date, before: Hours, after: Hours }
+
+// One run's edits, and the weeks whose hours they changed, in order of date.
+pub data Effect { revision: Revision, weeks: List<WeekChange> }
+
+pub fn Effect.is_empty(self) -> Bool {
+  @revision.punches.is_empty() and @revision.roster.is_empty() and @weeks.is_empty()
+}
+
+// Returns the effect of each revision, given today's punches.
+pub fn effects(
+  found: [Revision],
+  take punches: Map<Text, Punch>,
+  now: Moment,
+  rules: Rules,
+) -> List<Effect> {
+  sheets = timesheets(found, punches, now, rules)
+  List.filled_by(found.size, at => {
+    Effect { revision: found[at], weeks: week_changes(found[at], sheets[at], sheets[at + 1]) }
+  })
+}
+
+fn week_changes(revision: Revision, before: Timesheet, after: Timesheet) -> List<WeekChange> {
+  // Most runs find no edit, and it would be slow to compare every week for each of those.
+  if revision.punches.is_empty() { return [] }
+
+  Set.of(before.weeks() + after.weeks())
+    .map(week => WeekChange { week, before: before.hours_in(week), after: after.hours_in(week) })
+    .filter(change => change.before != change.after)
+    .sorted_by(change => change.week)
+}
+
 // Returns the hours before each revision, and last of all the hours as they stand. Each is worked
 // out by undoing edits in today's punches, so that an edit to a shift that was still going on shows
 // its full effect.
-pub fn timesheets(
+fn timesheets(
   found: [Revision],
   take punches: Map<Text, Punch>,
   now: Moment,

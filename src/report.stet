@@ -4,7 +4,7 @@ import ./calendar { Calendar, WorkDate }
 import ./comparison
 import ./days
 import ./edit_report
-import ./edits { Revision }
+import ./edits
 import ./history { History }
 import ./layout { bullets, section }
 import ./payslip_report
@@ -36,8 +36,8 @@ pub fn render(
   matched = visits.match_up(worked, planned)
   asked = questions.ask(punches, history.seen_early(), matched, planned, now, rules)
   revisions = edits.revisions(history)
+  unedited = timesheet.shifts_until(now, edits.undo_all(revisions, copy latest.punches), rules)
   compared = slips.map(given => {
-    unedited = timesheet.shifts_until(now, edits.undo_all(revisions, copy latest.punches), rules)
     workdays = days.tally(
       timesheet.slices_of(worked, rules),
       timesheet.slices_of(unedited, rules),
@@ -47,9 +47,15 @@ pub fn render(
     comparison.compare(workdays, given)
   })
 
-  sheets = edits.timesheets(revisions, latest.punches, now, rules)
+  effects = edits.effects(revisions, latest.punches, now, rules)
   unrounded = Timesheet(worked, Rules { ..rules, rounding: Rounding { minutes: 1 } })
-  by_week = weeks.tally(Timesheet(worked, rules), unrounded, sheets[0], asked, rules.calendar)
+  by_week = weeks.tally(
+    Timesheet(worked, rules),
+    unrounded,
+    Timesheet(unedited, rules),
+    asked,
+    rules.calendar,
+  )
   shown = Window(since, rules.calendar)
   var sections: List<Text> = [
     opening(now, shown, rules.calendar),
@@ -63,9 +69,9 @@ pub fn render(
   sections += [
     section("Shifts", shifts_table(shown.visits(matched), rules)),
     section("Questions", bullets(shown.questions(asked).map(question => question.text))),
-    edit_sections(revisions, sheets, shown, rules.calendar),
   ]
 
+  sections += edit_report.sections(shown.effects(effects), rules.calendar)
   sections.join("\n")
 }
 
@@ -137,34 +143,4 @@ fn show_breaks(shift: Shift, rules: Rules) -> List<Text> {
 
 fn list_or_dash(items: [Text]) -> Text {
   if items.is_empty() { "-" } else { items.join(", ") }
-}
-
-// Earlier edits stay in every report, newest first, so that one which was missed isn't lost.
-fn edit_sections(
-  revisions: [Revision],
-  sheets: [Timesheet],
-  shown: Window,
-  calendar: Calendar,
-) -> Text {
-  if revisions.is_empty() {
-    return section("Edits", "This is the first run, so there's nothing to compare with.")
-  }
-
-  var sections = List<Text>()
-  for at, revision in reverse revisions {
-    is_latest = at == revisions.size - 1
-    if not is_latest and revision.punches.is_empty() and revision.roster.is_empty() { continue }
-
-    title = if is_latest {
-      "Edits since the last run, on {calendar.show(revision.since)}"
-    } else {
-      "Earlier edits, noticed on {calendar.show(revision.noticed)}"
-    }
-
-    listed = shown.edits(revision, is_latest)
-    lines = edit_report.describe(listed, sheets[at], sheets[at + 1], shown, calendar)
-    if is_latest or not lines.is_empty() { sections.push(section(title, bullets(lines))) }
-  }
-
-  sections.join("\n")
 }

@@ -1,7 +1,7 @@
 // Chooses what the report shows. The figures are worked out from all of the records beforehand.
 import time
 import ./calendar { Calendar, WorkDate, moment_of }
-import ./edits { PunchEdit, Revision, RosterEdit }
+import ./edits { Effect, PunchEdit, Revision, RosterEdit }
 import ./questions { Question }
 import ./visits { Visit }
 
@@ -55,9 +55,25 @@ pub fn Window.questions(self, asked: [Question]) -> List<Question> {
   asked.filter(question => question.is_seen_early or @has_time(question.until))
 }
 
+// The latest run is always shown, and an earlier one only if any of its edits or weeks is.
+pub fn Window.effects(self, found: [Effect]) -> List<Effect> {
+  var shown = List<Effect>()
+  for at, effect in found {
+    is_latest = at == found.size - 1
+    rest = Effect {
+      revision: @edits(effect.revision, is_latest),
+      weeks: effect.weeks.filter(change => @has_week(change.week)),
+    }
+
+    if is_latest or not rest.is_empty() { shown.push(rest) }
+  }
+
+  shown
+}
+
 // Every punch that was edited since the last run is reported (rule 4 in NOTES.md). Otherwise a cut
 // to a settled week would never be seen by someone who always leaves those weeks out.
-pub fn Window.edits(self, revision: Revision, is_latest: Bool) -> Revision {
+fn Window.edits(self, revision: Revision, is_latest: Bool) -> Revision {
   claim if is_latest or self is :whole { result.punches == revision.punches }
   claim if not is_latest {
     result.punches == revision.punches.filter(change => not @is_old_punch_edit(change))
