@@ -114,14 +114,15 @@ pub fn Effect.is_empty(self) -> Bool {
   @revision.punches.is_empty() and @revision.roster.is_empty() and @weeks.is_empty()
 }
 
-// Returns the effect of each revision, given today's punches.
+// Returns the effect of each revision, given today's punches and the hours that they come to.
 pub fn effects(
   found: [Revision],
   take punches: Map<Text, Punch>,
+  current: Timesheet,
   now: Moment,
   rules: Rules,
 ) -> List<Effect> {
-  sheets = timesheets(found, punches, now, rules)
+  sheets = timesheets(found, punches, current, now, rules)
   List.filled_by(found.size, at => {
     Effect { revision: found[at], weeks: week_changes(found[at], sheets[at], sheets[at + 1]) }
   })
@@ -143,12 +144,13 @@ fn week_changes(revision: Revision, before: Timesheet, after: Timesheet) -> List
 fn timesheets(
   found: [Revision],
   take punches: Map<Text, Punch>,
+  current: Timesheet,
   now: Moment,
   rules: Rules,
 ) -> List<Timesheet> {
   claim result.size == found.size + 1
 
-  var sheet = timesheet_of(punches, now, rules)
+  var sheet = current
   var sheets: List<Timesheet> = [sheet]
   for revision in reverse found {
     undo(revision, edit punches)

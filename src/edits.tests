@@ -63,7 +63,9 @@ fn unedited(id: Str, seen: [Map<Text, Punch>], hour: Int) -> Punch? {
 test "the hours before a revision have it and all later ones undone" (sightings: Sightings) {
   seen = sightings.map(punches_at)
   given = rules_with()
-  sheets = timesheets(revisions(history_of(seen)), seen[seen.size - 1], from_morning.at(6), given)
+  (latest, now) = (seen[seen.size - 1], from_morning.at(6))
+  current = timesheet_of(latest, now, given)
+  sheets = timesheets(revisions(history_of(seen)), latest, current, now, given)
 
   for hour, sheet in sheets {
     var expected = 0

@@ -1,19 +1,15 @@
-// Lays out what the command prints.
+// Lays out what the command prints. findings.stet works it out, and window.stet chooses from it.
 import unicode
 import ./calendar { Calendar, WorkDate }
-import ./comparison
-import ./days
 import ./edit_report
-import ./edits
+import ./findings { Findings }
 import ./history { History }
 import ./layout { bullets, section }
 import ./payslip_report
 import ./payslips { Payslips }
-import ./questions
-import ./rounding { Rounding }
 import ./rules { Rules }
 import ./shifts { Shift, Stretch }
-import ./timesheet { Timesheet }
+import ./timesheet
 import ./visits { Visit }
 import ./weeks { Week }
 import ./window { Window }
@@ -27,51 +23,24 @@ pub fn render(
 ) -> Text {
   require not history.runs.is_empty()
 
-  now = history.runs[history.runs.size - 1].at
-  latest = history.latest()
-  punches = latest.punches.values()
-  planned = latest.roster.values().sorted_by(rostered => rostered.slot.start)
-
-  worked = timesheet.shifts_until(now, punches, rules)
-  matched = visits.match_up(worked, planned)
-  asked = questions.ask(punches, history.seen_early(), matched, planned, now, rules)
-  revisions = edits.revisions(history)
-  unedited = timesheet.shifts_until(now, edits.undo_all(revisions, copy latest.punches), rules)
-  compared = slips.map(given => {
-    workdays = days.tally(
-      timesheet.slices_of(worked, rules),
-      timesheet.slices_of(unedited, rules),
-      asked,
-      rules.calendar,
-    )
-    comparison.compare(workdays, given)
-  })
-
-  effects = edits.effects(revisions, latest.punches, now, rules)
-  unrounded = Timesheet(worked, Rules { ..rules, rounding: Rounding { minutes: 1 } })
-  by_week = weeks.tally(
-    Timesheet(worked, rules),
-    unrounded,
-    Timesheet(unedited, rules),
-    asked,
-    rules.calendar,
-  )
-  shown = Window(since, rules.calendar)
+  calendar = rules.calendar
+  found = Findings(history, rules, slips)
+  shown = Window(since, calendar)
   var sections: List<Text> = [
-    opening(now, shown, rules.calendar),
-    section("Expected hours", weeks_table(by_week.filter(week => shown.has_week(week.date)))),
+    opening(found.now, shown, calendar),
+    section("Expected hours", weeks_table(shown.weeks(found.by_week))),
   ]
 
-  if compared is some(found) {
-    sections += payslip_report.sections(found, rules.calendar.date_at(now))
+  if found.compared is some(compared) {
+    sections += payslip_report.sections(compared, calendar.date_at(found.now))
   }
 
   sections += [
-    section("Shifts", shifts_table(shown.visits(matched), rules)),
-    section("Questions", bullets(shown.questions(asked).map(question => question.text))),
+    section("Shifts", shifts_table(shown.visits(found.matched), rules)),
+    section("Questions", bullets(shown.questions(found.asked).map(question => question.text))),
   ]
 
-  sections += edit_report.sections(shown.effects(effects), rules.calendar)
+  sections += edit_report.sections(shown.effects(found.effects), calendar)
   sections.join("\n")
 }
 

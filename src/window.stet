@@ -4,6 +4,7 @@ import ./calendar { Calendar, WorkDate, moment_of }
 import ./edits { Effect, PunchEdit, Revision, RosterEdit }
 import ./questions { Question }
 import ./visits { Visit }
+import ./weeks { Week }
 
 // `week` is the first date of a pay week, and `at` is when that workday begins.
 pub data Cutoff { week: time.Date, at: Moment }
@@ -23,7 +24,7 @@ pub fn Window.new(workday: WorkDate?, calendar: Calendar) -> Window {
   :since(Cutoff { week, at: moment_of(calendar.start_of(week)) })
 }
 
-pub fn Window.has_week(self, week: time.Date) -> Bool {
+fn Window.has_week(self, week: time.Date) -> Bool {
   claim result != (self is :since(first) and week < first.week)
 
   :since(cutoff) = self else return true
@@ -37,6 +38,10 @@ fn Window.has_time(self, moment: Moment) -> Bool {
 
 spec fn Window.begins_after(self, moment: Moment) -> Bool {
   self is :since(cutoff) and moment < cutoff.at
+}
+
+pub fn Window.weeks(self, by_week: [Week]) -> List<Week> {
+  by_week.filter(week => @has_week(week.date))
 }
 
 pub fn Window.visits(self, matched: [Visit]) -> List<Visit> {

@@ -17,12 +17,12 @@ import ./window { Cutoff, Window }
 type SmallHour = Int where 1 <= it <= 5
 type FoundPunches = List<(Store, Kind, SmallHour)> where it.size <= 5
 type FoundSlots = List<(Store, SmallHour)> where it.size <= 2
-type Findings = List<(FoundPunches, FoundSlots)> where 1 <= it.size <= 4
+type FoundByRuns = List<(FoundPunches, FoundSlots)> where 1 <= it.size <= 4
 
-fn history_finding(findings: Findings) -> History {
+fn history_finding(runs: FoundByRuns) -> History {
   monday = HourGrid { start: moment("21 00:00") }
   var kept = new_history()
-  for run, (punched, slots) in findings {
+  for run, (punched, slots) in runs {
     rostered = slots.map(((store, hour)) => "{store} 21 0{hour}:00 21 0{hour + 1}:00 own")
     var found = records_of("", rostered.join(","))
     punches = monday.punches(punched.map(each => GridPunch(each)))
@@ -51,9 +51,9 @@ fn is_kept_in_model(line: Str, lines: [Str]) -> Bool {
 }
 
 test "leaving out earlier weeks takes just their lines from the report, and changes no others" (
-  findings: Findings,
+  runs: FoundByRuns,
 ) {
-  kept = history_finding(findings)
+  kept = history_finding(runs)
   given = rules_with(`"day_starts_at": "04:00", "overtime": {"weekly_after": "1:00"}`)
   plain = render(kept, given)
 
