@@ -84,7 +84,7 @@ fn about_shifts(matched: [Visit], now: Moment, rules: Rules) -> List<Question> {
       invariant asks_for_all(questions, gaps[..next], visit)
 
       open_at: Moment? = if may_go_on and gap.before is none { now } else { none }
-      is_too_long = gap.before is none and is_cut_off(visit, matched[at + 1..])
+      is_too_long = gap.before is none and visit.bounds.is_cut_off
       questions.push(about_gap(gap, visit, open_at, is_too_long, rules.calendar))
     }
 
@@ -104,12 +104,6 @@ spec fn asks_for_all(questions: [Question], gaps: [Gap], visit: Visit) -> Bool {
 spec fn asks_for(question: Question, gap: Gap, visit: Visit) -> Bool {
   question.text.starts_with("{visit.shift.store()} has no {gap.missing} ")
     and question.at == (gap.after else visit.shift.first()).at
-}
-
-// Whether the store's next punch would have been part of this shift, but for its length.
-fn is_cut_off(visit: Visit, later: [Visit]) -> Bool {
-  next = later.first_where(each => each.shift.store() == visit.shift.store()) else return false
-  next.shift.first().kind is not :clock_in
 }
 
 // `open_at` is the time of the records, if the missing punch may not have been due by then.

@@ -2,33 +2,32 @@
 import ./roster { Rostered, Slot }
 import ./shifts { Shift }
 
-// How far outside a rostered shift a stray punch can be, and still be taken as meant for it.
-const stray_margin: Duration = 2h
+// How far outside a rostered shift a lone punch can be, and still be taken as meant for it.
+const lone_margin: Duration = 2h
 
+// `rostered` has the rostered shifts that this one was for.
 pub data Visit { shift: Shift, bounds: Bounds, rostered: List<Rostered> }
 
 // How early a shift may have begun, and how late it may have ended. Where it lacks a clock-in or a
-// clock-out, the limit is the store's nearest punch on that side, if there's one.
-pub data Bounds { earliest: Moment?, latest: Moment? }
+// clock-out, the limit is the store's nearest punch on that side, if there's one. `is_cut_off` says
+// that the store's next punch would have been part of the shift, but for `longest_shift`.
+pub data Bounds { earliest: Moment?, latest: Moment?, is_cut_off: Bool = false }
 
 pub fn match_up(worked: [Shift], planned: [Rostered]) -> List<Visit> {
-  // Each visit begins with all of the rostered shifts that it could have been for.
-  var matched = List<Visit>(), overlapped = Set<Text>()
+  bounds = List.filled_by(worked.size, at => bounds_of(worked[at], worked[..at], worked[at + 1..]))
+  nearby = List.filled_by(worked.size, at => rostered_near(worked[at], bounds[at], planned))
+
+  var overlapped = Set<Text>()
   for at, shift in worked {
-    bounds = bounds_of(shift, worked[..at], worked[at + 1..])
-    nearby = rostered_near(shift, bounds, planned)
-    for each in nearby {
+    for each in nearby[at] {
       if overlap(shift, each.slot) > 0s { overlapped.add(each.slot.id) }
     }
-
-    matched.push(Visit { shift, bounds, rostered: nearby })
   }
 
-  for edit visit in matched {
-    visit.rostered = choose(visit.shift, visit.rostered, overlapped)
-  }
-
-  matched
+  List.filled_by(worked.size, at => {
+    rostered = choose(worked[at], nearby[at], overlapped)
+    Visit { shift: worked[at], bounds: bounds[at], rostered }
+  })
 }
 
 // Returns how much of the slot none of these shifts can have covered. They're in order of time.
@@ -49,7 +48,9 @@ fn bounds_of(shift: Shift, earlier: [Shift], later: [Shift]) -> Bounds {
   }
 
   if shift.last().kind is not :clock_out {
-    bounds.latest = later.first_where(other => other.store() == shift.store())?.first().at
+    next = later.first_where(other => other.store() == shift.store())?.first()
+    bounds.latest = next?.at
+    bounds.is_cut_off = next is some(punch) and punch.kind is not :clock_in
   }
 
   bounds
@@ -64,9 +65,10 @@ fn overlap(shift: Shift, slot: Slot) -> Duration {
   max(min(shift.last().at, slot.end) - max(shift.first().at, slot.start), 0s)
 }
 
+// Returns all of the rostered shifts that this one could have been for.
 fn rostered_near(shift: Shift, bounds: Bounds, planned: [Rostered]) -> List<Rostered> {
-  earliest = shift.first().at - stray_margin
-  latest = shift.last().at + stray_margin
+  earliest = shift.first().at - lone_margin
+  latest = shift.last().at + lone_margin
   planned.filter(each => {
     each.slot.end >= earliest
       and each.slot.start <= latest

@@ -15,7 +15,7 @@ test "a shift is for the rostered ones that it overlaps, at its own store" {
   expect matches("A in 14 18:00, A out 14 22:00") == [""]
 }
 
-test "a stray punch is for the rostered shift that it fits best" {
+test "a lone punch is for the rostered shift that it fits best" {
   expect matches("A in 14 12:55") == ["s2"]
   expect matches("A out 14 13:05") == ["s1"]
   expect matches("A break 14 15:00") == ["s2"]
