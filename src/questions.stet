@@ -16,7 +16,7 @@ pub data Question { at: Moment, until: Moment, text: Text, is_seen_early: Bool =
   where at <= until
 
 // Returns the questions in order of time. Those with the same time stay in the order that they're
-// added here.
+// listed here.
 pub fn ask(
   punches: [Punch],
   seen_early: SeenEarly,
@@ -46,29 +46,37 @@ pub fn ask(
     }
   }
 
-  var questions = about_overlaps(matched, rules.calendar) + about_shifts(matched, now, rules)
-  clocked = bounds_by_slot(matched)
-  for each in planned {
-    invariant every visit in matched { asks_for_all(questions, visit.shift.gaps(), visit) }
+  stretches = matched.flat_map(visit => visit.shift.stretches())
+  questions = about_overlaps(stretches, rules.calendar)
+    + about_shifts(matched, now, rules)
+    + about_roster(planned, matched, now, rules)
+    + about_long_breaks(stretches, rules)
+    + about_times_off(stretches, planned, rules)
+    + about_punches_ahead(punches, seen_early, now, rules.calendar)
+  questions.sorted_by(question => question.at)
+}
 
-    if not each.standing.is_yours or each.slot.end > now { continue }
-    if about_rostered(each, clocked.get(each.slot.id) else [], rules) is some(question) {
-      questions.push(question)
+fn about_overlaps(stretches: [Stretch], calendar: Calendar) -> List<Question> {
+  work = stretches.filter(stretch => not stretch.is_break()).sorted_by(stretch => stretch.start.at)
+
+  var questions = List<Question>(), last_to_end: Stretch? = none
+  for stretch in work {
+    if last_to_end is some(earlier) {
+      start = stretch.start.at
+      end = min(earlier.end.at, stretch.end.at)
+      if minute_of(start) < minute_of(end) {
+        text = "You were clocked in at both {earlier.start.store} and {stretch.start.store} from "
+          + "{calendar.show_range(start, end)}. That time is counted once. Where were you?"
+        questions.push(Question { at: start, until: end, text })
+      }
+
+      if earlier.end.at >= stretch.end.at { continue }
     }
+
+    last_to_end = stretch
   }
 
-  future = punches.filter(punch => punch.at > now)
-  questions += future.map(punch => about_future(punch, seen_early, rules.calendar))
-
-  stretches = matched.flat_map(visit => visit.shift.stretches())
-  questions += stretches.filter_map(stretch => about_long_break(stretch, rules))
-  questions += about_times_off(stretches, planned, rules)
-  questions += punches.filter_map(punch => {
-    seen = try seen_early.get((punch.id, punch.at))
-    if punch.at <= now { about_early(punch, seen, rules.calendar) } else { none }
-  })
-
-  questions.sorted_by(question => question.at)
+  questions
 }
 
 // Asks about each shift's missing punches, and then whether payroll knows of it.
@@ -146,32 +154,6 @@ fn about_gap(
   Question { at, until, text }
 }
 
-fn about_overlaps(matched: [Visit], calendar: Calendar) -> List<Question> {
-  work = matched
-    .flat_map(visit => visit.shift.stretches())
-    .filter(stretch => not stretch.is_break())
-    .sorted_by(stretch => stretch.start.at)
-
-  var questions = List<Question>(), last_to_end: Stretch? = none
-  for stretch in work {
-    if last_to_end is some(earlier) {
-      start = stretch.start.at
-      end = min(earlier.end.at, stretch.end.at)
-      if minute_of(start) < minute_of(end) {
-        text = "You were clocked in at both {earlier.start.store} and {stretch.start.store} from "
-          + "{calendar.show_range(start, end)}. That time is counted once. Where were you?"
-        questions.push(Question { at: start, until: end, text })
-      }
-
-      if earlier.end.at >= stretch.end.at { continue }
-    }
-
-    last_to_end = stretch
-  }
-
-  questions
-}
-
 fn about_unrostered(visit: Visit, rules: Rules) -> Question? {
   // "It's counted" is true, by the rule that the hours are proved to follow, and no unrostered
   // shift that counts goes without the question.
@@ -189,6 +171,20 @@ fn about_unrostered(visit: Visit, rules: Rules) -> Question? {
   Question { at: start, until: start, text }
 }
 
+// Asks about each of the worker's rostered shifts that's over.
+fn about_roster(
+  planned: [Rostered],
+  matched: [Visit],
+  now: Moment,
+  rules: Rules,
+) -> List<Question> {
+  clocked = bounds_by_slot(matched)
+  planned.filter_map(each => {
+    if not each.standing.is_yours or each.slot.end > now { return none }
+    about_rostered(each, clocked.get(each.slot.id) else [], rules)
+  })
+}
+
 fn bounds_by_slot(matched: [Visit]) -> Map<Text, List<Bounds>> {
   var clocked = Map<Text, List<Bounds>>()
   for visit in matched {
@@ -200,29 +196,31 @@ fn bounds_by_slot(matched: [Visit]) -> Map<Text, List<Bounds>> {
 
 fn about_rostered(rostered: Rostered, clocked: [Bounds], rules: Rules) -> Question? {
   slot = rostered.slot
-  planned = "You were rostered at {slot.store} for "
+  opening = "You were rostered at {slot.store} for "
     + "{rules.calendar.show_range(slot.start, slot.end)}{rostered.standing.note}"
   if clocked.is_empty() {
-    text = "{planned}, but it has no punches. Nothing is counted. Did you work it?"
+    text = "{opening}, but it has no punches. Nothing is counted. Did you work it?"
     return Question { at: slot.start, until: slot.end, text }
   }
 
   // Time beside a missing punch has a question of its own.
   minutes = visits.unclocked(slot, clocked) / 1m
   if 1m * minutes <= rules.roster_tolerance { return none }
-  text = "{planned}, but weren't clocked in for {Length { minutes }} of it. Did you work that time?"
+  text = "{opening}, but weren't clocked in for {Length { minutes }} of it. Did you work that time?"
   Question { at: slot.start, until: slot.end, text }
 }
 
 // Two short breaks look like one long one if the punches between them are missing.
-fn about_long_break(stretch: Stretch, rules: Rules) -> Question? {
-  minutes = stretch.minutes()
-  if timesheet.is_paid(stretch, rules) or 1m * minutes <= rules.longest_break { return none }
+fn about_long_breaks(stretches: [Stretch], rules: Rules) -> List<Question> {
+  stretches.filter_map(stretch => {
+    minutes = stretch.minutes()
+    if timesheet.is_paid(stretch, rules) or 1m * minutes <= rules.longest_break { return none }
 
-  range = rules.calendar.show_range(stretch.start.at, stretch.end.at)
-  text = "Your break at {stretch.start.store} from {range} lasted {Length { minutes }}. "
-    + "It's unpaid. Are punches missing?"
-  Question { at: stretch.start.at, until: stretch.end.at, text }
+    range = rules.calendar.show_range(stretch.start.at, stretch.end.at)
+    text = "Your break at {stretch.start.store} from {range} lasted {Length { minutes }}. "
+      + "It's unpaid. Are punches missing?"
+    Question { at: stretch.start.at, until: stretch.end.at, text }
+  })
 }
 
 // Two shifts look like one long one if the clock-out and clock-in between them are missing. Each
@@ -240,6 +238,18 @@ fn about_times_off(stretches: [Stretch], planned: [Rostered], rules: Rules) -> L
     text = "You were clocked in at {off.store} from {range}, between two rostered shifts. "
       + "It's counted. Are punches missing?"
     Question { at: off.start, until: off.end, text }
+  })
+}
+
+fn about_punches_ahead(
+  punches: [Punch],
+  seen_early: SeenEarly,
+  now: Moment,
+  calendar: Calendar,
+) -> List<Question> {
+  punches.filter_map(punch => {
+    if punch.at > now { return about_future(punch, seen_early, calendar) }
+    about_early(punch, try seen_early.get((punch.id, punch.at)), calendar)
   })
 }
 

@@ -70,7 +70,8 @@ test "being clocked in at two stores at once is asked about" {
 }
 
 fn overlaps(punches: [Punch]) -> List<Question> {
-  about_overlaps(visits.match_up(shifts.rebuild(punches, 16h), []), rules_with().calendar)
+  stretches = shifts.rebuild(punches, 16h).flat_map(shift => shift.stretches())
+  about_overlaps(stretches, rules_with().calendar)
 }
 
 test "a long shift is asked about for each short one that it overlaps" {
