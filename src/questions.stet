@@ -65,9 +65,10 @@ fn about_overlaps(stretches: [Stretch], calendar: Calendar) -> List<Question> {
       start = stretch.start.at
       end = min(earlier.end.at, stretch.end.at)
       if minute_of(start) < minute_of(end) {
+        var times = Times(start, calendar)
         text = "You were clocked in at both {earlier.start.store} and {stretch.start.store} from "
-          + "{calendar.show_range(start, end)}. That time is counted once. Where were you?"
-        questions.push(Question { at: start, until: end, text })
+          + "{times.show_range(start, end)}. That time is counted once. Where were you?"
+        questions.push(times.question(text))
       }
 
       if earlier.end.at >= stretch.end.at { continue }
@@ -85,15 +86,12 @@ fn about_shifts(matched: [Visit], now: Moment, rules: Rules) -> List<Question> {
 
   var questions = List<Question>()
   for at, visit in matched {
-    may_go_on = at == matched.size - 1 and now - visit.shift.first().at <= rules.longest_shift
     gaps = visit.shift.gaps()
     for next, gap in gaps {
       invariant every done in matched[..at] { asks_for_all(questions, done.shift.gaps(), done) }
       invariant asks_for_all(questions, gaps[..next], visit)
 
-      open_at: Moment? = if may_go_on and gap.before is none { now } else { none }
-      is_too_long = gap.before is none and visit.bounds.is_cut_off
-      questions.push(about_gap(gap, visit, open_at, is_too_long, rules.calendar))
+      questions.push(about_gap(gap, visit, now, rules))
     }
 
     if about_unrostered(visit, rules) is some(question) { questions.push(question) }
@@ -114,44 +112,37 @@ spec fn asks_for(question: Question, gap: Gap, visit: Visit) -> Bool {
     and question.at == (gap.after else visit.shift.first()).at
 }
 
-// `open_at` is the time of the records, if the missing punch may not have been due by then.
-fn about_gap(
-  gap: Gap,
-  visit: Visit,
-  open_at: Moment?,
-  is_too_long: Bool,
-  calendar: Calendar,
-) -> Question {
+fn about_gap(gap: Gap, visit: Visit, now: Moment, rules: Rules) -> Question {
   claim asks_for(result, gap, visit)
 
-  at = gap.after?.at else visit.shift.first().at
-  var bounds = List<Text>(), until = at
-  if gap.after is some(punch) { bounds.push("after the {named(punch, calendar)}") }
-  if gap.before is some(punch) {
-    bounds.push("before the {named(punch, calendar)}")
-    until = max(until, punch.at)
-  }
+  var times = Times(gap.after?.at else visit.shift.first().at, rules.calendar)
+  var sides = List<Text>()
+  if gap.after is some(punch) { sides.push("after the {times.show_punch(punch)}") }
+  if gap.before is some(punch) { sides.push("before the {times.show_punch(punch)}") }
 
-  var text = "{visit.shift.store()} has no {gap.missing} {bounds.join(" and ")}."
+  var text = "{visit.shift.store()} has no {gap.missing} {sides.join(" and ")}."
   text += " That time isn't counted."
-  if open_at is some(now) {
-    text += " Were you still at work on {calendar.show(now)}?"
-    until = max(until, now)
+
+  is_at_end = gap.before is none
+  if is_at_end and may_be_going_on(visit, now, rules) {
+    text += " Were you still at work on {times.show(now)}?"
   } else {
     text += " When was it?"
   }
 
-  if is_too_long {
+  if is_at_end and visit.bounds.is_cut_off {
     text += " The next punch there is beyond the longest_shift in your rules."
   }
 
   for each in visit.rostered {
-    range = calendar.show_range(each.slot.start, each.slot.end)
-    text += " For reference, the roster had {range}{each.standing.note}."
-    until = max(until, each.slot.end)
+    text += " For reference, the roster had {times.show_rostered(each)}."
   }
 
-  Question { at, until, text }
+  times.question(text)
+}
+
+fn may_be_going_on(visit: Visit, now: Moment, rules: Rules) -> Bool {
+  visit.is_latest and now - visit.shift.first().at <= rules.longest_shift
 }
 
 fn about_unrostered(visit: Visit, rules: Rules) -> Question? {
@@ -166,9 +157,10 @@ fn about_unrostered(visit: Visit, rules: Rules) -> Question? {
 
   start = visit.shift.first().at
   note = visit.rostered.first()?.standing.note else ""
-  text = "Your shift at {visit.shift.store()} from {rules.calendar.show(start)} isn't on your "
+  var times = Times(start, rules.calendar)
+  text = "Your shift at {visit.shift.store()} from {times.show(start)} isn't on your "
     + "roster{note}. It's counted. Does payroll know that you worked it?"
-  Question { at: start, until: start, text }
+  times.question(text)
 }
 
 // Asks about each of the worker's rostered shifts that's over.
@@ -196,18 +188,18 @@ fn bounds_by_slot(matched: [Visit]) -> Map<Text, List<Bounds>> {
 
 fn about_rostered(rostered: Rostered, clocked: [Bounds], rules: Rules) -> Question? {
   slot = rostered.slot
-  opening = "You were rostered at {slot.store} for "
-    + "{rules.calendar.show_range(slot.start, slot.end)}{rostered.standing.note}"
+  var times = Times(slot.start, rules.calendar)
+  opening = "You were rostered at {slot.store} for {times.show_rostered(rostered)}"
   if clocked.is_empty() {
     text = "{opening}, but it has no punches. Nothing is counted. Did you work it?"
-    return Question { at: slot.start, until: slot.end, text }
+    return times.question(text)
   }
 
   // Time beside a missing punch has a question of its own.
   minutes = visits.unclocked(slot, clocked) / 1m
   if 1m * minutes <= rules.roster_tolerance { return none }
   text = "{opening}, but weren't clocked in for {Length { minutes }} of it. Did you work that time?"
-  Question { at: slot.start, until: slot.end, text }
+  times.question(text)
 }
 
 // Two short breaks look like one long one if the punches between them are missing.
@@ -216,10 +208,11 @@ fn about_long_breaks(stretches: [Stretch], rules: Rules) -> List<Question> {
     minutes = stretch.minutes()
     if timesheet.is_paid(stretch, rules) or 1m * minutes <= rules.longest_break { return none }
 
-    range = rules.calendar.show_range(stretch.start.at, stretch.end.at)
+    var times = Times(stretch.start.at, rules.calendar)
+    range = times.show_range(stretch.start.at, stretch.end.at)
     text = "Your break at {stretch.start.store} from {range} lasted {Length { minutes }}. "
       + "It's unpaid. Are punches missing?"
-    Question { at: stretch.start.at, until: stretch.end.at, text }
+    times.question(text)
   })
 }
 
@@ -234,10 +227,11 @@ fn about_times_off(stretches: [Stretch], planned: [Rostered], rules: Rules) -> L
     around = try there.get(there.partition_point(stretch => stretch.start.at <= off.start) - 1)
     if around.is_break() or around.end.at < off.end { return none }
 
-    range = rules.calendar.show_range(off.start, off.end)
+    var times = Times(off.start, rules.calendar)
+    range = times.show_range(off.start, off.end)
     text = "You were clocked in at {off.store} from {range}, between two rostered shifts. "
       + "It's counted. Are punches missing?"
-    Question { at: off.start, until: off.end, text }
+    times.question(text)
   })
 }
 
@@ -254,22 +248,40 @@ fn about_punches_ahead(
 }
 
 fn about_future(punch: Punch, seen_early: SeenEarly, calendar: Calendar) -> Question {
-  text = "{punch.store} has a {named(punch, calendar)}, which is still to come. It isn't counted. "
+  var times = Times(punch.at, calendar)
+  text = "{punch.store} has a {times.show_punch(punch)}, which is still to come. It isn't counted. "
     + "Who entered it?"
-  Question {
-    at: punch.at,
-    until: punch.at,
-    text,
-    is_seen_early: seen_early.has((punch.id, punch.at)),
-  }
+  times.question(text, is_seen_early: seen_early.has((punch.id, punch.at)))
 }
 
 fn about_early(punch: Punch, seen: Moment, calendar: Calendar) -> Question {
-  text = "{punch.store} has a {named(punch, calendar)}, which was already there on "
-    + "{calendar.show(seen)}. Who entered it?"
-  Question { at: punch.at, until: punch.at, text, is_seen_early: true }
+  var times = Times(punch.at, calendar)
+  text = "{punch.store} has a {times.show_punch(punch)}, which was already there on "
+    + "{times.show(seen)}. Who entered it?"
+  times.question(text, is_seen_early: true)
 }
 
-fn named(punch: Punch, calendar: Calendar) -> Text {
-  "{punch.kind.title} on {calendar.show(punch.at)}"
+// Writes each time in one question's text, so that the question's `until` is always the latest.
+type Times { at: Moment, until: Moment, calendar: read Calendar } where at <= until
+
+fn Times.new(at: Moment, calendar: Calendar) -> Times { Times { at, until: at, calendar } }
+
+fn Times.show(edit self, moment: Moment) -> Text {
+  @until = max(@until, moment)
+  @calendar.show(moment)
+}
+
+fn Times.show_range(edit self, start: Moment, end: Moment) -> Text {
+  @until = max(@until, end)
+  @calendar.show_range(start, end)
+}
+
+fn Times.show_punch(edit self, punch: Punch) -> Text { "{punch.kind.title} on {@show(punch.at)}" }
+
+fn Times.show_rostered(edit self, rostered: Rostered) -> Text {
+  "{@show_range(rostered.slot.start, rostered.slot.end)}{rostered.standing.note}"
+}
+
+fn Times.question(self, take text: Text, is_seen_early: Bool = false) -> Question {
+  Question { at: @at, until: @until, text, is_seen_early }
 }

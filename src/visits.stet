@@ -5,14 +5,16 @@ import ./shifts { Shift }
 // How far outside a rostered shift a lone punch can be, and still be taken as meant for it.
 const lone_margin: Duration = 2h
 
-// `rostered` has the rostered shifts that this one was for.
-pub data Visit { shift: Shift, bounds: Bounds, rostered: List<Rostered> }
+// `rostered` has the rostered shifts that this one was for. The latest is the one that began last,
+// at any store.
+pub data Visit { shift: Shift, bounds: Bounds, rostered: List<Rostered>, is_latest: Bool }
 
 // How early a shift may have begun, and how late it may have ended. Where it lacks a clock-in or a
 // clock-out, the limit is the store's nearest punch on that side, if there's one. `is_cut_off` says
 // that the store's next punch would have been part of the shift, but for `longest_shift`.
 pub data Bounds { earliest: Moment?, latest: Moment?, is_cut_off: Bool = false }
 
+// The clocked shifts are in the order that they began.
 pub fn match_up(worked: [Shift], planned: [Rostered]) -> List<Visit> {
   bounds = List.filled_by(worked.size, at => bounds_of(worked[at], worked[..at], worked[at + 1..]))
   nearby = List.filled_by(worked.size, at => rostered_near(worked[at], bounds[at], planned))
@@ -26,7 +28,7 @@ pub fn match_up(worked: [Shift], planned: [Rostered]) -> List<Visit> {
 
   List.filled_by(worked.size, at => {
     rostered = choose(worked[at], nearby[at], overlapped)
-    Visit { shift: worked[at], bounds: bounds[at], rostered }
+    Visit { shift: worked[at], bounds: bounds[at], rostered, is_latest: at == worked.size - 1 }
   })
 }
 
