@@ -47,13 +47,25 @@ pub fn ask(
   }
 
   stretches = matched.flat_map(visit => visit.shift.stretches())
-  questions = about_overlaps(stretches, rules.calendar)
-    + about_shifts(matched, now, rules)
-    + about_roster(planned, matched, now, rules)
-    + about_long_breaks(stretches, rules)
-    + about_times_off(stretches, planned, rules)
-    + about_punches_ahead(punches, seen_early, now, rules.calendar)
-  questions.sorted_by(question => question.at)
+  in_order_of_time([
+    about_overlaps(stretches, rules.calendar),
+    about_shifts(matched, now, rules),
+    about_roster(planned, matched, now, rules),
+    about_long_breaks(stretches, rules),
+    about_times_off(stretches, planned, rules),
+    about_punches_ahead(punches, seen_early, now, rules.calendar),
+  ])
+}
+
+fn in_order_of_time(take kinds: List<List<Question>>) -> List<Question> {
+  claim every kind in old kinds {
+    every question in kind { result.has(question) }
+  }
+
+  var questions = List<Question>()
+  for kind in take kinds { questions += kind }
+  questions.sort_by(question => question.at)
+  questions
 }
 
 fn about_overlaps(stretches: [Stretch], calendar: Calendar) -> List<Question> {
@@ -241,6 +253,20 @@ fn about_punches_ahead(
   now: Moment,
   calendar: Calendar,
 ) -> List<Question> {
+  claim every punch in punches {
+    if punch.at > now {
+      result.has(about_future(punch, seen_early, calendar))
+    } else if seen_early.get((punch.id, punch.at)) is some(seen) {
+      result.has(about_early(punch, seen, calendar))
+    }
+  }
+
+  claim every punch in punches {
+    if seen_early.has((punch.id, punch.at)) {
+      any question in result { question.at == punch.at and question.is_seen_early }
+    }
+  }
+
   punches.filter_map(punch => {
     if punch.at > now { return about_future(punch, seen_early, calendar) }
     about_early(punch, try seen_early.get((punch.id, punch.at)), calendar)
