@@ -48,6 +48,10 @@ pub fn History.latest(self) -> Records {
   records
 }
 
+// An honest punch can be dated a little after the run that saw it. A run is dated by when it began,
+// and the time clock may be ahead of the worker's computer.
+const early_margin: Duration = 5m
+
 // The time of the first run that saw a punch over five minutes early, by the punch's id and time.
 pub type SeenEarly = Map<(Text, Moment), Moment>
 
@@ -73,7 +77,7 @@ pub fn History.seen_early(self) -> SeenEarly {
         first_runs.get(key) == first_seen_early(@runs[..runs_read], key.0, key.1)
       }
 
-      if known.get(id) is some(punch) and punch.at - run.at > 5m {
+      if known.get(id) is some(punch) and punch.at - run.at > early_margin {
         _ = first_runs.get_or_insert((id, punch.at), run.at)
       }
     }

@@ -110,7 +110,10 @@ fn save(folder: Path, updated: History) {
 }
 
 // Runs calls to one service, and says which it was if they fail.
-fn ask<T: Owned>(name: LogLine, calls: fn() -> T fails settings.Invalid | error.Error) -> T {
+fn call_service<T: Owned>(
+  name: LogLine,
+  calls: fn() -> T fails settings.Invalid | error.Error,
+) -> T {
   calls() catch e {
     fail match e {
       settings.Invalid(invalid) => Failure { problem: :bad_setup, message: "{invalid}" }
@@ -134,10 +137,10 @@ fn fetch() -> (Worker, Records) {
       and every _, punch in result.1.punches { sent.has(punch) }
   }
 
-  clock = ask("the time clock", () => time_clock.sign_in())
-  roster = ask("the roster", () => roster_service.sign_in())
-  punches = ask("the time clock", () => time_clock.fetch_punches(clock))
-  planned = ask("the roster", () => roster_service.fetch_roster(roster))
+  clock = call_service("the time clock", () => time_clock.sign_in())
+  roster = call_service("the roster", () => roster_service.sign_in())
+  punches = call_service("the time clock", () => time_clock.fetch_punches(clock))
+  planned = call_service("the roster", () => roster_service.fetch_roster(roster))
   records = Records {
     punches: Map.of(punches, punch => (punch.id, punch)),
     roster: Map.of(planned, rostered => (rostered.slot.id, rostered)),

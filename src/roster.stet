@@ -44,24 +44,24 @@ pub fn times_off(planned: [Rostered]) -> List<TimeOff> {
 
 // Lists the shifts that were published for the worker or offered to them.
 pub fn follow_swaps(worker: Str, published: [Slot], swaps: [Swap]) -> List<Rostered> {
-  var tallies = Map.of(published, slot => (slot.id, Tally { slot, is_published: true }))
+  var counts = Map.of(published, slot => (slot.id, SwapCount { slot, is_published: true }))
   for swap in swaps.sorted_by(precedence) {
     if swap.status is :declined | :canceled { continue }
 
     // An offer to give a shift away can outlast the shift.
-    if swap.status is :pending and swap.to != worker and not tallies.has(swap.shift.id) { continue }
+    if swap.status is :pending and swap.to != worker and not counts.has(swap.shift.id) { continue }
 
-    edit tally = tallies.get_or_insert(swap.shift.id, Tally { slot: swap.shift })
+    edit count = counts.get_or_insert(swap.shift.id, SwapCount { slot: swap.shift })
     if swap.status is :pending {
-      if swap.from == worker { tally.is_giving = true }
-      if swap.to == worker { tally.is_taking = true }
+      if swap.from == worker { count.is_giving = true }
+      if swap.to == worker { count.is_taking = true }
     } else {
-      if swap.from == worker { tally.net_taken -= 1 }
-      if swap.to == worker { tally.net_taken += 1 }
+      if swap.from == worker { count.net_taken -= 1 }
+      if swap.to == worker { count.net_taken += 1 }
     }
   }
 
-  tallies.map((_, tally) => Rostered { slot: tally.slot, standing: tally.standing() })
+  counts.map((_, count) => Rostered { slot: count.slot, standing: count.standing() })
 }
 
 // Each swap has a copy of its shift, and the first is used for one that isn't published. Approved
@@ -72,7 +72,7 @@ fn precedence(swap: Swap) -> (Bool, Moment, Duration, Text) {
 }
 
 // Swaps are counted and not replayed, so a chain of them can arrive in any order.
-data Tally {
+data SwapCount {
   slot: Slot,
   is_published: Bool = false,
   net_taken: Int = 0,
@@ -80,7 +80,7 @@ data Tally {
   is_taking: Bool = false,
 }
 
-fn Tally.standing(self) -> Standing {
+fn SwapCount.standing(self) -> Standing {
   is_held = if @is_published { @net_taken >= 0 } else { @net_taken > 0 }
   if not is_held {
     return if @is_taking { :taking } else { :given }
