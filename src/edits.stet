@@ -114,18 +114,23 @@ pub fn Effect.is_empty(self) -> Bool {
   @revision.punches.is_empty() and @revision.roster.is_empty() and @weeks.is_empty()
 }
 
-// Returns the effect of each revision, given today's punches and the hours that they come to.
-pub fn effects(
+// `unedited` has today's punches with every edit undone.
+pub data Undone { effects: List<Effect>, unedited: List<Punch> }
+
+// Works back from today's punches, and the hours that they come to.
+pub fn undo_all(
   found: [Revision],
   take punches: Map<Text, Punch>,
   current: Timesheet,
   now: Moment,
   rules: Rules,
-) -> List<Effect> {
-  sheets = timesheets(found, punches, current, now, rules)
-  List.filled_by(found.size, at => {
+) -> Undone {
+  sheets = undo_each(found, edit punches, current, now, rules)
+  effects = List.filled_by(found.size, at => {
     Effect { revision: found[at], weeks: week_changes(found[at], sheets[at], sheets[at + 1]) }
   })
+
+  Undone { effects, unedited: punches.values() }
 }
 
 fn week_changes(revision: Revision, before: Timesheet, after: Timesheet) -> List<WeekChange> {
@@ -141,9 +146,9 @@ fn week_changes(revision: Revision, before: Timesheet, after: Timesheet) -> List
 // Returns the hours before each revision, and last of all the hours as they stand. Each is worked
 // out by undoing edits in today's punches, so that an edit to a shift that was still going on shows
 // its full effect.
-fn timesheets(
+fn undo_each(
   found: [Revision],
-  take punches: Map<Text, Punch>,
+  edit punches: Map<Text, Punch>,
   current: Timesheet,
   now: Moment,
   rules: Rules,
@@ -159,12 +164,6 @@ fn timesheets(
   }
 
   sheets.reversed()
-}
-
-// Returns today's punches with every edit undone.
-pub fn undo_all(found: [Revision], take punches: Map<Text, Punch>) -> List<Punch> {
-  for revision in reverse found { undo(revision, edit punches) }
-  punches.values()
 }
 
 fn undo(revision: Revision, edit punches: Map<Text, Punch>) {

@@ -63,9 +63,10 @@ fn unedited(id: Str, seen: [Map<Text, Punch>], hour: Int) -> Punch? {
 test "the hours before a revision have it and all later ones undone" (sightings: Sightings) {
   seen = sightings.map(punches_at)
   given = rules_with()
-  (latest, now) = (seen[seen.size - 1], from_morning.at(6))
-  current = timesheet_of(latest, now, given)
-  sheets = timesheets(revisions(history_of(seen)), latest, current, now, given)
+  var punches = copy seen[seen.size - 1]
+  now = from_morning.at(6)
+  current = timesheet_of(punches, now, given)
+  sheets = undo_each(revisions(history_of(seen)), edit punches, current, now, given)
 
   for hour, sheet in sheets {
     var expected = 0
@@ -79,7 +80,10 @@ test "the hours before a revision have it and all later ones undone" (sightings:
 
 test "undoing every edit gives each punch as it was first seen" (sightings: Sightings) {
   seen = sightings.map(punches_at)
-  expect undo_all(revisions(history_of(seen)), seen[seen.size - 1]).sorted_by(punch => punch.id[..])
+  (punches, now, given) = (seen[seen.size - 1], from_morning.at(6), rules_with())
+  current = timesheet_of(punches, now, given)
+  undone = undo_all(revisions(history_of(seen)), punches, current, now, given)
+  expect undone.unedited.sorted_by(punch => punch.id[..])
     == [unedited("in", seen, 0), unedited("out", seen, 0)].filter_map(punch => punch)
 }
 

@@ -36,9 +36,9 @@ pub fn Findings.new(history: History, rules: Rules, slips: Payslips?) -> Finding
   matched = visits.match_up(worked, planned)
   asked = questions.ask(punches, history.seen_early(), matched, planned, now, rules)
 
-  // These shifts give "Before edits", both for weeks and for workdays.
-  revisions = edits.revisions(history)
-  unedited = shifts_until(now, edits.undo_all(revisions, copy latest.punches), rules)
+  // "Before edits" comes from these shifts, both for weeks and for workdays.
+  undone = edits.undo_all(edits.revisions(history), latest.punches, expected, now, rules)
+  unedited = shifts_until(now, undone.unedited, rules)
 
   by_week = weeks.tally(expected, unrounded, Timesheet(unedited, rules), asked, rules.calendar)
   compared = slips.map(given => {
@@ -46,6 +46,5 @@ pub fn Findings.new(history: History, rules: Rules, slips: Payslips?) -> Finding
     comparison.compare(by_day, given)
   })
 
-  effects = edits.effects(revisions, latest.punches, expected, now, rules)
-  Findings { now, by_week, compared, matched, asked, effects }
+  Findings { now, by_week, compared, matched, asked, effects: undone.effects }
 }
