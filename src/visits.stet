@@ -16,19 +16,22 @@ pub data Bounds { earliest: Moment?, latest: Moment?, is_cut_off: Bool = false }
 
 // The clocked shifts are in the order that they began.
 pub fn match_up(worked: [Shift], planned: [Rostered]) -> List<Visit> {
-  bounds = List.filled_by(worked.size, at => bounds_of(worked[at], worked[..at], worked[at + 1..]))
-  nearby = List.filled_by(worked.size, at => rostered_near(worked[at], bounds[at], planned))
-
-  var overlapped = Set<Text>()
+  // A lone punch's choice depends on what all of the other shifts overlap, so that's found first.
+  var candidates = List<(Bounds, List<Rostered>)>(), overlapped = Set<Text>()
   for at, shift in worked {
-    for each in nearby[at] {
+    bounds = bounds_of(shift, worked[..at], worked[at + 1..])
+    nearby = rostered_near(shift, bounds, planned)
+    for each in nearby {
       if overlap(shift, each.slot) > 0s { overlapped.add(each.slot.id) }
     }
+
+    candidates.push((bounds, nearby))
   }
 
   List.filled_by(worked.size, at => {
-    rostered = choose(worked[at], nearby[at], overlapped)
-    Visit { shift: worked[at], bounds: bounds[at], rostered, is_latest: at == worked.size - 1 }
+    (bounds, nearby) = candidates[at]
+    rostered = choose(worked[at], nearby, overlapped)
+    Visit { shift: worked[at], bounds, rostered, is_latest: at == worked.size - 1 }
   })
 }
 
