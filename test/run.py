@@ -1,10 +1,12 @@
 #!/usr/bin/env python3
-# Runs the built program, $PROGRAM, against the demo's services over a real socket. Each scene makes
-# its own records and has its own folder, so it can be read, changed or run without the others.
+# Runs the built program, $PROGRAM, against the demo's services over a real socket. No scene changes
+# the records or the folder of another, so each can be read, changed or run without the others.
 import datetime
+import functools
 import json
 import os
 import pathlib
+import shutil
 import subprocess
 import sys
 
@@ -64,6 +66,12 @@ def eight_hour_days(edited_weeks):
     return records
 
 
+@functools.cache
+def three_edits():
+    """Makes a first run, and three that each find an edit. Returns their folder and reports."""
+    return "edited", [report(eight_hour_days(weeks), "edited") for weeks in range(4)]
+
+
 def write_daily_payslips(file):
     """Writes two payslips for each day, newest first. Together they pay eight regular hours."""
     slips = [{"from": day, "to": day, "regular": paid} for paid in ["9", "-1:00"] for day in DATES]
@@ -95,8 +103,8 @@ def check_readme_example():
 
 
 def check_an_edit_at_each_run():
-    for edited_weeks in range(4):
-        lines = report(eight_hour_days(edited_weeks), "edited")
+    _, reports = three_edits()
+    for edited_weeks, lines in enumerate(reports):
         cut = sum(line.endswith(" 40:00 15:00 0:00 55:00 55:00 56:00 1") for line in lines)
         whole = sum(line.endswith(" 40:00 16:00 0:00 56:00 56:00 56:00 0") for line in lines)
         assert (cut, whole) == (edited_weeks, WEEKS - edited_weeks)
@@ -105,8 +113,8 @@ def check_an_edit_at_each_run():
 def check_a_period_for_each_day():
     """The payslips pay no overtime, and don't know of the four hours that were edited away."""
     write_daily_payslips("daily.json")
-    for edited_weeks in range(4):
-        report(eight_hour_days(edited_weeks), "daily")
+    folder, _ = three_edits()
+    shutil.copytree(folder, "daily")
 
     lines = report(eight_hour_days(4), "daily", "--payslips", "daily.json")
     assert f"All periods -{WEEKS * 16}:00 {WEEKS * 16 - 4}:00 0:00 -4:00" in lines
@@ -117,8 +125,8 @@ def check_a_period_for_each_day():
 def check_ten_settled_years():
     """Of the four edits to those years, only the one that the last run found is shown."""
     write_daily_payslips("settled.json")
-    for edited_weeks in range(4):
-        report(eight_hour_days(edited_weeks), "settled")
+    folder, _ = three_edits()
+    shutil.copytree(folder, "settled")
 
     records, settled_weeks = eight_hour_days(4), WEEKS // 2
     whole = report(records, "settled", "--payslips", "settled.json")
