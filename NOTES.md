@@ -41,11 +41,9 @@
 - A run saw a punch early if it saw its present id and exact time, whatever its kind and store were. The question names the first such run to be saved.
 
 ### Edits and the history
-- Every run fetches all of the worker's records. If a service drops old punches, they're reported as removed.
-- A store's clock that uploads late looks the same as a manager's addition.
+- Every run fetches all of the worker's records.
 - A change to the roster is reported if the shift was yours, and had begun by the time that the change was noticed.
 - Edits stay in every later report. Their effect is worked out with today's rules.
-- If either service fails, there's no report and nothing is saved.
 - A folder holds one worker's history, and is refused for another. A history that can't be read, or has no runs, is never overwritten.
 
 ### Input
