@@ -143,9 +143,9 @@ fn week_changes(revision: Revision, before: Timesheet, after: Timesheet) -> List
     .sorted_by(change => change.week)
 }
 
-// Returns the hours before each revision, and last of all the hours as they stand. Each is worked
-// out by undoing edits in today's punches, so that an edit to a shift that was still going on shows
-// its full effect.
+// Undoes the revisions, newest first. Returns the hours before each, and last of all the hours as
+// they stand. It begins with today's punches, so that an edit to a shift that was still going on
+// shows its full effect.
 fn undo_each(
   found: [Revision],
   edit punches: Map<Text, Punch>,
